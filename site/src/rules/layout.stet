@@ -8,6 +8,13 @@ pub const page_height = 10_000
 pub type Length = Int where -100_000 <= it <= 100_000
 pub data Point { x: Length, y: Length }
 
+pub fn Point.near(x: F64, y: F64) -> Point {
+  Point {
+    x: x.round().to_int_clamped(-100_000, 100_000),
+    y: y.round().to_int_clamped(-100_000, 100_000),
+  }
+}
+
 pub fn Point.mirrored(self) -> Point { Point { x: -@x, y: @y } }
 
 // The scissors go straight across the page in two places.

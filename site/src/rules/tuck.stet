@@ -1,0 +1,143 @@
+// Keeps arms, props, hats and tails away from the scissors. A piece that would cross a cut or leave
+// the page is swung back toward its resting pose, and shrunk toward its joint.
+import ./layout { Band, Length, Point }
+import ./shape { Shape, pen_width }
+
+// Pieces stay 2 mm from a cut, for the width of the pen and a wobble of the scissors.
+const cut_clearance = 100
+
+// They stay further from the edges of the page, which a printer can't reach or a staple covers.
+const edge_clearance = 250
+const half_width = 2900
+
+const swing_step = 3
+
+pub type Degrees = Int where -180 <= it <= 180
+pub type Percent = Int where 0 <= it <= 100
+
+// Something stiff that's fixed to the body. Its shapes are measured from the joint, as it rests,
+// and `swing` is how far clockwise it would like to turn from there.
+pub data Piece { name: Text, joint: Point, shapes: List<Shape>, swing: Degrees, is_in_front: Bool }
+
+// A piece in its place on the page. Only `tuck` makes one.
+pub type Tucked {
+  pub readonly band: Band,
+  pub readonly wish: Piece,
+  pub readonly swing: Degrees,
+  pub readonly size: Percent,
+  pub readonly shapes: List<Shape>,
+}
+  // Not even the ink of its outline reaches a cut.
+  claim every shape in @shapes {
+    every point in shape.points { @band.top + pen_width < point.y < @band.bottom - pen_width }
+  }
+  claim every shape in @shapes {
+    every point in shape.points { -half_width <= point.x <= half_width }
+  }
+
+pub fn Tucked.was_changed(self) -> Bool { @size < 100 or @swing != @wish.swing }
+
+pub fn tuck(piece: Piece, band: Band) -> Tucked {
+  claim result.band == band and result.wish == piece
+
+  // Nothing is left out to make it fit.
+  claim result.shapes.size == piece.shapes.size
+  claim every i in 0..piece.shapes.size {
+    result.shapes[i].points.size == piece.shapes[i].points.size
+  }
+
+  room = room_in(band)
+  joint = room.nearest_to(piece.joint)
+  swing = best_swing(piece, joint, room)
+  shapes = swung(piece.shapes, swing)
+  size = largest_size(shapes, joint, room)
+  Tucked { band, wish: piece, swing, size, shapes: placed(shapes, joint, size) }
+}
+
+// Where the piece would be if nothing were in its way.
+pub fn Piece.untucked(self) -> List<Shape> { placed(swung(@shapes, @swing), @joint, 100) }
+
+data Room { left: Length, right: Length, top: Length, bottom: Length }
+  where left <= right and top <= bottom
+
+fn room_in(band: Band) -> Room {
+  Room {
+    left: -half_width,
+    right: half_width,
+    top: band.top + if band == :head { edge_clearance } else { cut_clearance },
+    bottom: band.bottom - if band == :legs { edge_clearance } else { cut_clearance },
+  }
+}
+
+fn Room.has(self, point: Point) -> Bool {
+  @left <= point.x <= @right and @top <= point.y <= @bottom
+}
+
+fn Room.nearest_to(self, point: Point) -> Point {
+  Point { x: point.x.clamp(@left, @right), y: point.y.clamp(@top, @bottom) }
+}
+
+// Trades pose against size: giving up two degrees is worth one percent.
+fn best_swing(piece: Piece, joint: Point, room: Room) -> Degrees {
+  var best = piece.swing
+  var best_score = 2 * largest_size(swung(piece.shapes, best), joint, room)
+  for given_up in swing_step..=piece.swing.abs() by swing_step {
+    if 200 - given_up <= best_score { break }
+    swing = if piece.swing > 0 { piece.swing - given_up } else { piece.swing + given_up }
+    score = 2 * largest_size(swung(piece.shapes, swing), joint, room) - given_up
+    if score > best_score { (best, best_score) = (swing, score) }
+  }
+
+  best
+}
+
+fn swung(shapes: [Shape], swing: Degrees) -> List<Shape> {
+  (sin, cos) = (F64(swing).to_radians().sin(), F64(swing).to_radians().cos())
+  shapes.map(shape => shape.moved(point => {
+    (x, y) = (F64(point.x), F64(point.y))
+    Point.near(x * cos - y * sin, x * sin + y * cos)
+  }))
+}
+
+fn placed(shapes: [Shape], joint: Point, size: Percent) -> List<Shape> {
+  shapes.map(shape => shape.moved(offset => place(offset, joint, size)))
+}
+
+fn place(offset: Point, joint: Point, size: Percent) -> Point {
+  Point { x: joint.x + offset.x * size / 100, y: joint.y + offset.y * size / 100 }
+}
+
+fn largest_size(shapes: [Shape], joint: Point, room: Room) -> Percent {
+  require room.has(joint)
+  claim fits(shapes, joint, room, result)
+
+  // A piece is never shrunk further than it has to be.
+  claim result == 100 or not fits(shapes, joint, room, result + 1)
+
+  var size: Percent = 100
+  for shape in shapes {
+    for offset in shape.points {
+      size = min(size, size_within(offset.x, joint.x - room.left, room.right - joint.x))
+      size = min(size, size_within(offset.y, joint.y - room.top, room.bottom - joint.y))
+    }
+  }
+
+  size
+}
+
+spec fn fits(shapes: [Shape], joint: Point, room: Room, size: Int) -> Bool {
+  every shape in shapes {
+    every offset in shape.points {
+      100 * room.left <= 100 * joint.x + offset.x * size <= 100 * room.right
+        and 100 * room.top <= 100 * joint.y + offset.y * size <= 100 * room.bottom
+    }
+  }
+}
+
+// The largest size at which an offset stays within the space before and after the joint.
+fn size_within(offset: Length, before: Int, after: Int) -> Percent {
+  require before >= 0 and after >= 0
+
+  space = if offset < 0 { before } else { after }
+  if offset.abs() <= space { 100 } else { space * 100 / offset.abs() }
+}

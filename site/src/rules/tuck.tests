@@ -1,0 +1,44 @@
+// A stick that points to the right from a shoulder 10 mm below the neck.
+fn stick(length: Length, swing: Degrees) -> Piece {
+  shape = Shape { style: :line, points: [Point { x: 0, y: 0 }, Point { x: length, y: 0 }] }
+  Piece {
+    name: "stick",
+    joint: Point { x: 900, y: 4100 },
+    shapes: [shape],
+    swing,
+    is_in_front: true,
+  }
+}
+
+test "a piece with room to spare is left as it is" {
+  tucked = tuck(stick(1000, 90), :middle)
+  expect not tucked.was_changed()
+  expect tucked.shapes[0].points == [Point { x: 900, y: 4100 }, Point { x: 900, y: 5100 }]
+}
+
+test "an arm that's raised across the neck is lowered" {
+  // There's room for it to rise by 400. That allows 21°, but 1000 sin 24° is 407.
+  tucked = tuck(stick(1000, -60), :middle)
+  expect (tucked.swing, tucked.size) == (-21, 100)
+  expect tucked.wish.untucked()[0].points[1] == Point { x: 1400, y: 3234 }
+}
+
+test "a piece that's too long for the page shrinks toward its joint" {
+  tucked = tuck(stick(4000, 0), :middle)
+  expect (tucked.swing, tucked.size) == (0, 50)
+  expect tucked.shapes[0].points == [Point { x: 900, y: 4100 }, Point { x: 2900, y: 4100 }]
+}
+
+test "a joint that's on a cut is moved off it" {
+  tucked = tuck(Piece { ..stick(1000, 0), joint: Point { x: 0, y: 6700 } }, :middle)
+  expect tucked.shapes[0].points[0] == Point { x: 0, y: 6600 }
+}
+
+type StickLength = Int where 0 <= it <= 4000
+
+test "a piece changes only if it wouldn't fit" (length: StickLength, swing: Degrees) {
+  piece = stick(length, swing)
+  tip = piece.untucked()[0].points[1]
+  would_fit = tip.x.abs() <= 2900 and 3700 <= tip.y <= 6600
+  expect tuck(piece, :middle).was_changed() == not would_fit
+}
