@@ -1,0 +1,133 @@
+// Splits names in three, so that any head's syllable can go before any middle's and any legs'.
+import json { Json }
+import unicode
+import ./layout { Band }
+
+pub const max_letters = 15
+
+const vowels = "aeiouàáâãäåæèéêëìíîïòóôõöøùúûüāēīōūąęěůőűœı"
+
+// Pairs of consonants that sound best if they stay together.
+const blends = "bl br ch cl cr dr fl fr gl gr ph pl pr sh th tr wh"
+
+// A strip's share of a name can be said by itself. After the head it starts with a consonant, so
+// two vowels never run together across a cut.
+pub type Opening = Text where has_vowel(it.char_list())
+pub type Link = Text where has_vowel(it.char_list()) and not is_vowel_at(it.char_list(), 0)
+
+pub data Name is Json { head: Opening, middle: Link, legs: Link }
+
+pub fn Name.spelled(self) -> Text { @head + @middle + @legs }
+
+pub fn Name.syllable(self, band: Band) -> Text {
+  match band {
+    :head => @head
+    :middle => @middle
+    :legs => @legs
+  }
+}
+
+pub table NameProblem | advice: Str {
+  blank               | "Every character needs a name."
+  not_one_word        | "Use one word, with only letters in it."
+  too_long            | "Use 15 letters or fewer."
+  no_vowel            | "A name needs an a, e, i, o, u or y."
+  taken               | "Another character already has that name."
+}
+
+// Makes a name of what someone typed. If that has fewer than three syllables, it borrows the rest
+// from `spare`, so Tom may become Tombadoo.
+pub fn from_typed(typed: Str, spare: Name) -> Name {
+  letters = unicode.trim(typed).char_list()
+  if letters.is_empty() { fail NameProblem.blank }
+  if not letters.all(unicode.is_letter) { fail NameProblem.not_one_word }
+  if letters.size > max_letters { fail NameProblem.too_long }
+
+  word = capitalized(letters)
+  if split(word) is some(name) { return name }
+  head = Opening.of(word) else fail NameProblem.no_vowel
+  in_two(word, spare.legs) else Name { ..spare, head }
+}
+
+// Returns none if the word has fewer than three syllables.
+pub fn split(word: Str) -> Name? {
+  claim if result is some(name) { name.spelled() == word }
+
+  starts = syllable_starts(word)
+  if starts.size < 2 { return none }
+  count = starts.size + 1
+  (first, second) = (starts[count / 3 - 1], starts[2 * count / 3 - 1])
+  Name {
+    head: try Opening.of(word[..first]),
+    middle: try Link.of(word[first..second]),
+    legs: try Link.of(word[second..]),
+  }
+}
+
+fn in_two(word: Str, legs: Link) -> Name? {
+  start = try syllable_starts(word).first()
+  Name { head: try Opening.of(word[..start]), middle: try Link.of(word[start..]), legs }
+}
+
+// Where each syllable after the first starts, in bytes.
+fn syllable_starts(word: Str) -> List<Int> {
+  letters = word.char_list()
+  var starts = List<Int>()
+  for i in 2..letters.size {
+    if is_vowel_at(letters, i)
+        and not is_vowel_at(letters, i - 1)
+        and has_vowel_before(letters, i) {
+      is_blend = blends.contains("{letters[i - 2]}{letters[i - 1]}")
+      starts.push(word.first_chars(if is_blend { i - 2 } else { i - 1 }).size)
+    }
+  }
+
+  starts
+}
+
+fn has_vowel(letters: [Char]) -> Bool { has_vowel_before(letters, letters.size) }
+
+fn has_vowel_before(letters: [Char], end: Int) -> Bool {
+  for i in 0..end {
+    if is_vowel_at(letters, i) { return true }
+  }
+
+  false
+}
+
+// A y is a consonant before a vowel, as in Maya, and otherwise it's a vowel, as in Lucy.
+fn is_vowel_at(letters: [Char], i: Int) -> Bool {
+  letter = letters.get(i) else return false
+  if letter is 'y' | 'Y' { return not is_plain_vowel(letters.get(i + 1) else ' ') }
+  is_plain_vowel(letter)
+}
+
+fn is_plain_vowel(letter: Char) -> Bool { vowels.contains("{unicode.lower_char(letter)}") }
+
+fn capitalized(letters: [Char]) -> Text {
+  var word = ""
+  for i, letter in letters {
+    word.push_char(if i == 0 { unicode.upper_char(letter) } else { unicode.lower_char(letter) })
+  }
+
+  word
+}
+
+const openings = "Bam Wob Fiz Gru Zig Mop Hul Snor Plim Jum Quig Tod Twid Nim Yab Kip Flum Pog"
+const middles = "ba di zo ma tu ga ni po ta vi ko fa mi ju no bi da zi"
+const endings = "doo bop sig nut wump bert zel mop jig dum puff wick nog fuzz zoo bix tack pop"
+
+// Makes up a name that shares no syllable with `others`, so that each mixture is called something
+// different. The lists are longer than a book can be, so they never run out.
+pub fn invent(seed: u32, others: [Name]) -> Name {
+  Name {
+    head: unused(openings, :head, seed, others),
+    middle: unused(middles, :middle, seed / 100, others),
+    legs: unused(endings, :legs, seed / 10_000, others),
+  }
+}
+
+fn unused(choices: Str, band: Band, seed: Int, others: [Name]) -> Text {
+  free = choices.words().list().filter(it => not others.any(name => name.syllable(band) == it))
+  free[seed % free.size]
+}

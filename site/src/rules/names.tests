@@ -1,0 +1,49 @@
+const spare = Name { head: "Wob", middle: "ba", legs: "doo" }
+
+fn in_three(typed: Str) -> Text {
+  name = from_typed(typed, spare) catch problem { return problem.name }
+  "{name.head}-{name.middle}-{name.legs}"
+}
+
+test in_three {
+  "Skeleton"         => "Ske-le-ton"
+  " barnaby "        => "Bar-na-by"
+  "CHRISTOPHER"      => "Chris-to-pher"
+  "Josephine"        => "Jo-se-phine"
+  "Hippopotamus"     => "Hip-popo-tamus"
+  "Abracadabra"      => "A-braca-dabra"
+  "éléonore"         => "É-léo-nore"
+  "Maya"             => "Ma-ya-doo"
+  "Lucy"             => "Lu-cy-doo"
+  "Tom"              => "Tom-ba-doo"
+  "Zoë"              => "Zoë-ba-doo"
+  ""                 => "blank"
+  "Mary Jane"        => "not_one_word"
+  "R2D2"             => "not_one_word"
+  "Grrr"             => "no_vowel"
+  "Rumpelstiltskin"  => "Rum-pels-tiltskin"
+  "Rumpelstiltskins" => "too_long"
+}
+
+type Letter = a | e | y | b | r | h
+
+test "a name keeps every letter that was typed, in order" (letters: List<Letter>) {
+  typed = letters.map(letter => letter.name).join("").first_chars(max_letters)
+  name = from_typed(typed, spare) catch problem {
+    expect problem == if typed.is_empty() { NameProblem.blank } else { :no_vowel }
+    expect not typed.has('a') and not typed.has('e') and not typed.has('y')
+    return
+  }
+
+  expect name.spelled().lower_ascii().starts_with(typed)
+}
+
+test "invented names share no syllables, and split as they were made" (seed: u32) {
+  var names = List<Name>()
+  for _ in 0..18 { names.push(invent(seed, names)) }
+  for band in Band.all {
+    expect Set.of(names.map(name => name.syllable(band))).size == 18
+  }
+
+  for name in names { expect split(name.spelled()) == name }
+}
