@@ -1,0 +1,124 @@
+// Takes a sketch to the page: first the dials exaggerate it, and then it's fitted to the cuts.
+import ../rules/layout { Band, Cut, Point, per_millimeter }
+import ../rules/seams { Millimeters, Outline, Widths, bend }
+import ../rules/shape { Paint, Shape }
+import ../rules/tuck { Degrees, Piece, Tucked, tuck }
+import ./dials { Dials, factor }
+import ./sketch { Attachment, Sketch }
+
+// All that's drawn on one strip.
+pub data Part {
+  outline: Outline,
+  paint: Paint,
+  markings: List<Shape>,
+  pieces: List<Tucked>,
+  // The right side as it was before it was bent.
+  unbent: List<Point>,
+}
+
+pub fn fit(sketch: Sketch, dials: Dials, band: Band, common: Widths) -> Part {
+  claim result.outline.band == band and result.outline.widths == common
+  claim every piece in result.pieces { piece.band == band }
+
+  drawn = sketch.part(band)
+  own = own_widths(sketch, dials)
+  unbent = drawn.side.map(point => exaggerated(point, band, dials))
+  Part {
+    outline: Outline(unbent, band, own, common),
+    paint: drawn.paint,
+    markings: drawn.markings.map(shape => {
+      shape.moved(point => bend(exaggerated(point, band, dials), own, common))
+    }),
+    pieces: drawn.attachments.map(attachment => {
+      joint = bend(exaggerated(attachment.joint, band, dials), own, common)
+      tuck(posed(attachment, joint, band, dials), band)
+    }),
+    unbent,
+  }
+}
+
+// How wide the character would be at the cuts, if it had the book to itself.
+pub fn own_widths(sketch: Sketch, dials: Dials) -> Widths {
+  Widths {
+    neck: width_at(exaggerated(sketch.middle.side[0], :middle, dials)),
+    waist: width_at(exaggerated(sketch.legs.side[0], :legs, dials)),
+  }
+}
+
+fn width_at(point: Point) -> Millimeters { (2 * point.x + per_millimeter / 2) / per_millimeter }
+
+fn exaggerated(point: Point, band: Band, dials: Dials) -> Point {
+  y = match band {
+    :head => F64(Cut.neck.y) + F64(point.y) * head_height(dials)
+    :middle | :legs => F64(band.top + point.y)
+  }
+
+  Point.near(F64(point.x) * stretch_at(y, dials), y)
+}
+
+fn head_width(dials: Dials) -> F64 { factor(dials.head, 0.66, 1.45) }
+fn head_height(dials: Dials) -> F64 { factor(dials.head, 0.76, 1.18) }
+
+// The head, the belly and the hips each have a height at which their own dial sets the width. In
+// between, one eases into the next.
+fn stretch_at(y: F64, dials: Dials) -> F64 {
+  head = head_width(dials)
+  belly = factor(dials.belly, 0.6, 1.55)
+  hips = factor(dials.hips, 0.65, 1.5)
+  if y < 5400.0 {
+    eased(head, belly, (y - 3000.0) / 1800.0)
+  } else {
+    eased(belly, hips, (y - 5600.0) / 2000.0)
+  }
+}
+
+fn eased(from: F64, to: F64, progress: F64) -> F64 {
+  t = progress.clamp(0.0, 1.0)
+  from + (to - from) * t * t * (3.0 - 2.0 * t)
+}
+
+fn posed(attachment: Attachment, joint: Point, band: Band, dials: Dials) -> Piece {
+  size = size_of(attachment, band, dials)
+  end_size = if band == :legs {
+    factor(dials.feet, 0.6, 1.8)
+  } else {
+    factor(dials.props, 0.6, 1.9)
+  }
+
+  Piece {
+    name: attachment.name,
+    joint,
+    shapes: resized(attachment.shapes, size, Point { x: 0, y: 0 })
+      + resized(attachment.end_shapes, end_size, attachment.end),
+    swing: swing_of(attachment, dials),
+    is_in_front: attachment.is_in_front,
+  }
+}
+
+fn size_of(attachment: Attachment, band: Band, dials: Dials) -> F64 {
+  if band != :head { return 1.0 }
+  own_size = match attachment.role {
+    :eye => factor(dials.eyes, 0.55, 1.75)
+    :hat => factor(dials.hat, 0.6, 1.8)
+    else => 1.0
+  }
+
+  own_size * (head_width(dials) + head_height(dials)) / 2.0
+}
+
+fn swing_of(attachment: Attachment, dials: Dials) -> Degrees {
+  is_on_left = attachment.joint.x < 0
+  outward = match attachment.role {
+    :arm => dials.arms * if dials.arms < 0 { 3 } else { 9 }
+    :leg if is_on_left == (dials.kick < 0) => dials.kick.abs() * 9
+    else => 0
+  }
+
+  if is_on_left { outward } else { -outward }
+}
+
+fn resized(shapes: [Shape], size: F64, origin: Point) -> List<Shape> {
+  shapes.map(shape => shape.moved(point => {
+    Point.near(F64(origin.x) + F64(point.x) * size, F64(origin.y) + F64(point.y) * size)
+  }))
+}

@@ -1,0 +1,78 @@
+// A creature as it's first drawn, before any dial is turned and before it's fitted to the others.
+import ../rules/layout { Band, Point }
+import ../rules/shape { Paint, Shape }
+import ./pen { at, flipped }
+
+// A head and a middle are measured from the center of the neck's cut, and legs from the waist's.
+pub data PartSketch {
+  // The right side of the outline, from the top down. The left is its mirror image.
+  side: List<Point>,
+  paint: Paint = :coat,
+  // These bend with the outline, and are trimmed to it.
+  markings: List<Shape>,
+  attachments: List<Attachment>,
+}
+
+pub data Sketch { head: PartSketch, middle: PartSketch, legs: PartSketch }
+
+pub fn Sketch.part(self, band: Band) -> read PartSketch {
+  match band {
+    :head => @head
+    :middle => @middle
+    :legs => @legs
+  }
+}
+
+// The role says which dials move an attachment.
+pub type Role = eye | hat | arm | leg | trim
+
+// Something stiff that's fixed to a part. Its shapes are measured from its joint.
+pub data Attachment {
+  name: Text,
+  role: Role,
+  joint: Point,
+  shapes: List<Shape>,
+  is_in_front: Bool = false,
+  // A hand with its prop, or a foot, has a size of its own. It's measured from `end`.
+  end: Point = Point { x: 0, y: 0 },
+  end_shapes: List<Shape> = [],
+}
+
+pub fn eye(x: F64, y: F64, shapes: [Shape]) -> Attachment {
+  Attachment { name: "eye", role: :eye, joint: at(x, y), shapes, is_in_front: true }
+}
+
+pub fn hat(name: Str, x: F64, y: F64, shapes: [Shape]) -> Attachment {
+  Attachment { name, role: :hat, joint: at(x, y), shapes }
+}
+
+pub fn arm(name: Str, x: F64, y: F64, shapes: [Shape]) -> Attachment {
+  Attachment { name, role: :arm, joint: at(x, y), shapes }
+}
+
+pub fn leg(name: Str, x: F64, y: F64, shapes: [Shape]) -> Attachment {
+  Attachment { name, role: :leg, joint: at(x, y), shapes }
+}
+
+pub fn trim(name: Str, x: F64, y: F64, shapes: [Shape]) -> Attachment {
+  Attachment { name, role: :trim, joint: at(x, y), shapes }
+}
+
+pub fn Attachment.ending(take self, x: F64, y: F64, shapes: [Shape]) -> Attachment {
+  Attachment { ..self, end: at(x, y), end_shapes: shapes }
+}
+
+pub fn Attachment.in_front(take self) -> Attachment { Attachment { ..self, is_in_front: true } }
+
+// Everything is drawn on the right of the page, and this moves it across.
+pub fn Attachment.on_left(self) -> Attachment {
+  Attachment {
+    ..self,
+    joint: @joint.mirrored(),
+    shapes: flipped(@shapes),
+    end: @end.mirrored(),
+    end_shapes: flipped(@end_shapes),
+  }
+}
+
+pub fn Attachment.pair(self) -> List<Attachment> { [@on_left(), self] }

@@ -1,0 +1,54 @@
+// Draws one part of a creature, in the page's own lengths, with its middle at x = 0.
+import ../art/colors { Coat, color }
+import ../art/figure { Part }
+import ../rules/layout { Point }
+import ../rules/shape { Shape, pen_width }
+
+pub view Drawing(part: Part, coat: Coat) {
+  // A character can be on show in several places, and each needs a clip of its own.
+  var id = Random.below(1_000_000_000_000)
+  live body = closed(part.outline.right + part.outline.left.reversed())
+
+  <g class="drawing" stroke-width={pen_width}>
+    <clipPath id="clip-{@id}"><path d={@body}/></clipPath>
+    for i, piece in part.pieces key i {
+      if not piece.wish.is_in_front {
+        <Shapes class="piece" shapes={piece.shapes} coat={coat}/>
+      }
+    }
+    <path class="patch" d={@body} fill={color(part.paint, coat)}/>
+    <Shapes clip-path="url(#clip-{@id})" shapes={part.markings} coat={coat}/>
+    <path class="line left-side" d={open(part.outline.left)}/>
+    <path class="line right-side" d={open(part.outline.right)}/>
+    for i, piece in part.pieces key i {
+      if piece.wish.is_in_front {
+        <Shapes class="piece" shapes={piece.shapes} coat={coat}/>
+      }
+    }
+  </g>
+}
+
+view Shapes(shapes: [Shape], coat: Coat, ...g) {
+  <g ...>
+    for i, shape in shapes key i {
+      match shape.style {
+        :outlined(paint) => <path
+          class.inked={paint == :ink}
+          d={closed(shape.points)}
+          fill={color(paint, coat)}
+        />
+        :patch(paint) => <path
+          class="patch"
+          class.inked={paint == :ink}
+          d={closed(shape.points)}
+          fill={color(paint, coat)}
+        />
+        :line => <path class="line" d={open(shape.points)}/>
+      }
+    }
+  </g>
+}
+
+pub fn open(points: [Point]) -> Text { "M" + points.map(point => "{point.x},{point.y}").join(" ") }
+
+fn closed(points: [Point]) -> Text { open(points) + "Z" }
