@@ -2,10 +2,18 @@
 import json { Json }
 import ./colors { Coat }
 import ./sketch { Sketch }
+import ./species/diver
+import ./species/frog
+import ./species/hen
+import ./species/robot
 import ./species/skeleton
 
 pub table Species | label: Str | coat: Coat | given_name: Str {
   skeleton        | "Skeleton" | :midnight  | "Skelibop"
+  diver           | "Diver"    | :lagoon    | "Bubbleglug"
+  hen             | "Hen"      | :custard   | "Cluckadoo"
+  robot           | "Robot"    | :puddle    | "Bleepotron"
+  frog            | "Frog"     | :pea       | "Ribbiton"
 }
 
 pub Species is Json
@@ -13,5 +21,9 @@ pub Species is Json
 pub fn Species.sketch(self) -> Sketch {
   match self {
     :skeleton => skeleton.sketch()
+    :diver => diver.sketch()
+    :hen => hen.sketch()
+    :robot => robot.sketch()
+    :frog => frog.sketch()
   }
 }
