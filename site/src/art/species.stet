@@ -3,10 +3,14 @@ import json { Json }
 import ./colors { Coat }
 import ./sketch { Sketch }
 import ./species/diver
+import ./species/dragon
 import ./species/frog
 import ./species/hen
+import ./species/octopus
 import ./species/robot
 import ./species/skeleton
+import ./species/tiger
+import ./species/witch
 
 pub table Species | label: Str | coat: Coat | given_name: Str {
   skeleton        | "Skeleton" | :midnight  | "Skelibop"
@@ -14,6 +18,10 @@ pub table Species | label: Str | coat: Coat | given_name: Str {
   hen             | "Hen"      | :custard   | "Cluckadoo"
   robot           | "Robot"    | :puddle    | "Bleepotron"
   frog            | "Frog"     | :pea       | "Ribbiton"
+  witch           | "Witch"    | :plum      | "Hexabel"
+  tiger           | "Tiger"    | :marmalade | "Growlypuss"
+  octopus         | "Octopus"  | :bubblegum | "Squishypod"
+  dragon          | "Dragon"   | :tomato    | "Scorchimus"
 }
 
 pub Species is Json
@@ -25,5 +33,9 @@ pub fn Species.sketch(self) -> Sketch {
     :hen => hen.sketch()
     :robot => robot.sketch()
     :frog => frog.sketch()
+    :witch => witch.sketch()
+    :tiger => tiger.sketch()
+    :octopus => octopus.sketch()
+    :dragon => dragon.sketch()
   }
 }
