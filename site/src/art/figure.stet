@@ -57,7 +57,11 @@ fn exaggerated(point: Point, band: Band, dials: Dials) -> Point {
 }
 
 fn head_width(dials: Dials) -> F64 { factor(dials.head, 0.66, 1.45) }
-fn head_height(dials: Dials) -> F64 { factor(dials.head, 0.76, 1.18) }
+
+// A grand hat presses the head down, which gives the hat room to grow.
+fn head_height(dials: Dials) -> F64 {
+  factor(dials.head, 0.76, 1.15) * factor(dials.hat, 1.05, 0.78)
+}
 
 // The head, the belly and the hips each have a height at which their own dial sets the width. In
 // between, one eases into the next.

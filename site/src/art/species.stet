@@ -2,26 +2,32 @@
 import json { Json }
 import ./colors { Coat }
 import ./sketch { Sketch }
+import ./species/ballerina
+import ./species/bee
 import ./species/diver
 import ./species/dragon
 import ./species/frog
 import ./species/hen
 import ./species/octopus
+import ./species/pirate
 import ./species/robot
 import ./species/skeleton
 import ./species/tiger
 import ./species/witch
 
-pub table Species | label: Str | coat: Coat | given_name: Str {
-  skeleton        | "Skeleton" | :midnight  | "Skelibop"
-  diver           | "Diver"    | :lagoon    | "Bubbleglug"
-  hen             | "Hen"      | :custard   | "Cluckadoo"
-  robot           | "Robot"    | :puddle    | "Bleepotron"
-  frog            | "Frog"     | :pea       | "Ribbiton"
-  witch           | "Witch"    | :plum      | "Hexabel"
-  tiger           | "Tiger"    | :marmalade | "Growlypuss"
-  octopus         | "Octopus"  | :bubblegum | "Squishypod"
-  dragon          | "Dragon"   | :tomato    | "Scorchimus"
+pub table Species | label: Str  | coat: Coat | given_name: Str {
+  skeleton        | "Skeleton"  | :midnight  | "Skelibop"
+  diver           | "Diver"     | :lagoon    | "Bubbleglug"
+  hen             | "Hen"       | :custard   | "Cluckadoo"
+  robot           | "Robot"     | :puddle    | "Bleepotron"
+  frog            | "Frog"      | :pea       | "Ribbiton"
+  witch           | "Witch"     | :plum      | "Hexabel"
+  tiger           | "Tiger"     | :marmalade | "Growlypuss"
+  octopus         | "Octopus"   | :bubblegum | "Squishypod"
+  dragon          | "Dragon"    | :tomato    | "Scorchimus"
+  ballerina       | "Ballerina" | :bubblegum | "Twirlina"
+  pirate          | "Pirate"    | :tomato    | "Yohobeard"
+  bee             | "Bee"       | :custard   | "Buzzlewig"
 }
 
 pub Species is Json
@@ -37,5 +43,8 @@ pub fn Species.sketch(self) -> Sketch {
     :tiger => tiger.sketch()
     :octopus => octopus.sketch()
     :dragon => dragon.sketch()
+    :ballerina => ballerina.sketch()
+    :pirate => pirate.sketch()
+    :bee => bee.sketch()
   }
 }

@@ -19,7 +19,10 @@ fn head() -> PartSketch {
     tube(:orange, "M 0 0 Q 40 40 84 50", 40, 12),
   ]
 
-  nose = [solid(:green, "M 0 -12 Q 44 -10 74 26 Q 30 28 0 18 C -18 14 -18 -12 0 -12"), disc(:green, 36, -5, 6)]
+  nose = [
+    solid(:green, "M 0 -12 Q 44 -10 74 26 Q 30 28 0 18 C -18 14 -18 -12 0 -12"),
+    disc(:green, 36, -5, 6),
+  ]
   PartSketch {
     side: follow("M 0 -216 C 56 -216 88 -186 88 -138 C 88 -76 36 -66 36 -22 L 36 0"),
     paint: :green,
