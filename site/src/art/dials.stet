@@ -10,7 +10,7 @@ pub table Dial | band: Band | label: Str | low: Str   | high: Str {
   eyes         | :head      | "Eyes"     | "beady"    | "goggling"
   hat          | :head      | "Headgear" | "modest"   | "grand"
   belly        | :middle    | "Belly"    | "beanpole" | "barrel"
-  arms         | :middle    | "Arms"     | "down"     | "hooray"
+  arms         | :middle    | "Arms"     | "down"     | "up"
   props        | :middle    | "Props"    | "dainty"   | "whopping"
   hips         | :legs      | "Hips"     | "narrow"   | "roomy"
   kick         | :legs      | "Kick"     | "left"     | "right"

@@ -2,7 +2,7 @@
 import ../rules/layout { Band, Cut, Point, per_millimeter }
 import ../rules/seams { Millimeters, Outline, Widths, bend }
 import ../rules/shape { Paint, Shape }
-import ../rules/tuck { Degrees, Piece, Tucked, tuck }
+import ../rules/tuck { Piece, Tucked, tuck }
 import ./dials { Dials, factor }
 import ./sketch { Attachment, Sketch }
 
@@ -31,7 +31,7 @@ pub fn fit(sketch: Sketch, dials: Dials, band: Band, common: Widths) -> Part {
     }),
     pieces: drawn.attachments.map(attachment => {
       joint = bend(exaggerated(attachment.joint, band, dials), own, common)
-      tuck(posed(attachment, joint, band, dials), band)
+      tuck(posed(attachment, joint, dials), band)
     }),
     unbent,
   }
@@ -81,48 +81,46 @@ fn eased(from: F64, to: F64, progress: F64) -> F64 {
   from + (to - from) * t * t * (3.0 - 2.0 * t)
 }
 
-fn posed(attachment: Attachment, joint: Point, band: Band, dials: Dials) -> Piece {
-  size = size_of(attachment, band, dials)
-  end_size = if band == :legs {
-    factor(dials.feet, 0.6, 1.8)
-  } else {
-    factor(dials.props, 0.6, 1.9)
-  }
+fn posed(attachment: Attachment, joint: Point, dials: Dials) -> Piece {
+  Attachment { name, shapes, is_in_front, end, end_shapes, .. } = attachment
+  piece = Piece { name, joint, shapes, is_in_front }
 
-  Piece {
-    name: attachment.name,
-    joint,
-    shapes: resized(attachment.shapes, size, Point { x: 0, y: 0 })
-      + resized(attachment.end_shapes, end_size, attachment.end),
-    swing: swing_of(attachment, dials),
-    is_in_front: attachment.is_in_front,
+  // Turning outward is clockwise on the left of the page.
+  outward = if attachment.joint.x < 0 { 1 } else { -1 }
+  match attachment.role {
+    :eye => Piece { ..piece, shapes: on_head(shapes, factor(dials.eyes, 0.55, 1.75), dials) }
+    :hat => Piece { ..piece, shapes: on_head(shapes, factor(dials.hat, 0.6, 1.8), dials) }
+    :trim if joint.y < Cut.neck.y => Piece { ..piece, shapes: on_head(shapes, 1.0, dials) }
+    :trim => piece
+    :arm => Piece {
+      ..piece,
+      hand: end,
+      prop: resized(end_shapes, factor(dials.props, 0.6, 1.7)),
+      swing: outward * dials.arms * if dials.arms < 0 { 3 } else { 6 },
+      least_swing: min(outward * -39, outward * 60),
+      most_swing: max(outward * -39, outward * 60),
+    }
+    :leg => {
+      kick = outward * max(0, -outward * dials.kick) * 8
+      foot = resized(end_shapes, factor(dials.feet, 0.6, 1.7), to: end)
+      Piece {
+        ..piece,
+        shapes: shapes + foot,
+        swing: kick,
+        least_swing: min(kick, 0),
+        most_swing: max(kick, 0),
+      }
+    }
   }
 }
 
-fn size_of(attachment: Attachment, band: Band, dials: Dials) -> F64 {
-  if band != :head { return 1.0 }
-  own_size = match attachment.role {
-    :eye => factor(dials.eyes, 0.55, 1.75)
-    :hat => factor(dials.hat, 0.6, 1.8)
-    else => 1.0
-  }
-
-  own_size * (head_width(dials) + head_height(dials)) / 2.0
+// What's on the head grows with it.
+fn on_head(shapes: [Shape], size: F64, dials: Dials) -> List<Shape> {
+  resized(shapes, size * (head_width(dials) + head_height(dials)) / 2.0)
 }
 
-fn swing_of(attachment: Attachment, dials: Dials) -> Degrees {
-  is_on_left = attachment.joint.x < 0
-  outward = match attachment.role {
-    :arm => dials.arms * if dials.arms < 0 { 3 } else { 9 }
-    :leg if is_on_left == (dials.kick < 0) => dials.kick.abs() * 9
-    else => 0
-  }
-
-  if is_on_left { outward } else { -outward }
-}
-
-fn resized(shapes: [Shape], size: F64, origin: Point) -> List<Shape> {
+fn resized(shapes: [Shape], size: F64, to: Point = Point { x: 0, y: 0 }) -> List<Shape> {
   shapes.map(shape => shape.moved(point => {
-    Point.near(F64(origin.x) + F64(point.x) * size, F64(origin.y) + F64(point.y) * size)
+    Point.near(F64(to.x) + F64(point.x) * size, F64(to.y) + F64(point.y) * size)
   }))
 }

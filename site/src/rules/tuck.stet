@@ -1,5 +1,5 @@
 // Keeps arms, props, hats and tails away from the scissors. A piece that would cross a cut or leave
-// the page is swung back toward its resting pose, and shrunk toward its joint.
+// the page is swung out of the way, and shrunk toward its joint.
 import ./layout { Band, Length, Point }
 import ./shape { Shape, pen_width }
 
@@ -15,9 +15,20 @@ const swing_step = 3
 pub type Degrees = Int where -180 <= it <= 180
 pub type Percent = Int where 0 <= it <= 100
 
-// Something stiff that's fixed to the body. Its shapes are measured from the joint, as it rests,
-// and `swing` is how far clockwise it would like to turn from there.
-pub data Piece { name: Text, joint: Point, shapes: List<Shape>, swing: Degrees, is_in_front: Bool }
+// Something stiff that's fixed to the body. Its shapes are measured from the joint, as it rests.
+pub data Piece {
+  name: Text,
+  joint: Point,
+  shapes: List<Shape>,
+  is_in_front: Bool = false,
+  // A prop goes wherever the hand does, but stays upright. It's measured from the hand.
+  hand: Point = Point { x: 0, y: 0 },
+  prop: List<Shape> = [],
+  // How far clockwise it would like to turn, and how far it can either way.
+  swing: Degrees = 0,
+  least_swing: Degrees = 0,
+  most_swing: Degrees = 0,
+}
 
 // A piece in its place on the page. Only `tuck` makes one.
 pub type Tucked {
@@ -37,25 +48,32 @@ pub type Tucked {
 
 pub fn Tucked.was_changed(self) -> Bool { @size < 100 or @swing != @wish.swing }
 
+// A prop is drawn in front of the body, even though its arm comes out from behind.
+pub fn Tucked.behind_body(self) -> [Shape] { @shapes[..@count_behind()] }
+pub fn Tucked.before_body(self) -> [Shape] { @shapes[@count_behind()..] }
+
+fn Tucked.count_behind(self) -> Int {
+  if @wish.is_in_front { 0 } else { @wish.shapes.size }
+}
+
 pub fn tuck(piece: Piece, band: Band) -> Tucked {
+  spec drawn = piece.shapes + piece.prop
   claim result.band == band and result.wish == piece
 
   // Nothing is left out to make it fit.
-  claim result.shapes.size == piece.shapes.size
-  claim every i in 0..piece.shapes.size {
-    result.shapes[i].points.size == piece.shapes[i].points.size
-  }
+  claim result.shapes.size == drawn.size
+  claim every i in 0..drawn.size { result.shapes[i].points.size == drawn[i].points.size }
 
   room = room_in(band)
   joint = room.nearest_to(piece.joint)
   swing = best_swing(piece, joint, room)
-  shapes = swung(piece.shapes, swing)
+  shapes = piece.swung(swing)
   size = largest_size(shapes, joint, room)
   Tucked { band, wish: piece, swing, size, shapes: placed(shapes, joint, size) }
 }
 
 // Where the piece would be if nothing were in its way.
-pub fn Piece.untucked(self) -> List<Shape> { placed(swung(@shapes, @swing), @joint, 100) }
+pub fn Piece.untucked(self) -> List<Shape> { placed(@swung(@swing), @joint, 100) }
 
 data Room { left: Length, right: Length, top: Length, bottom: Length }
   where left <= right and top <= bottom
@@ -77,26 +95,32 @@ fn Room.nearest_to(self, point: Point) -> Point {
   Point { x: point.x.clamp(@left, @right), y: point.y.clamp(@top, @bottom) }
 }
 
-// Trades pose against size: giving up two degrees is worth one percent.
+// Tries the nearest poses first, and trades pose against size. Three degrees are worth one percent.
 fn best_swing(piece: Piece, joint: Point, room: Room) -> Degrees {
   var best = piece.swing
-  var best_score = 2 * largest_size(swung(piece.shapes, best), joint, room)
-  for given_up in swing_step..=piece.swing.abs() by swing_step {
-    if 200 - given_up <= best_score { break }
-    swing = if piece.swing > 0 { piece.swing - given_up } else { piece.swing + given_up }
-    score = 2 * largest_size(swung(piece.shapes, swing), joint, room) - given_up
-    if score > best_score { (best, best_score) = (swing, score) }
+  var best_score: Int = largest_size(piece.swung(best), joint, room)
+  for steps in 1..=60 {
+    if 100 - steps <= best_score { break }
+    for swing in [piece.swing - steps * swing_step, piece.swing + steps * swing_step] {
+      if swing < piece.least_swing or swing > piece.most_swing { continue }
+      score = largest_size(piece.swung(swing), joint, room) - steps
+      if score > best_score { (best, best_score) = (swing, score) }
+    }
   }
 
   best
 }
 
-fn swung(shapes: [Shape], swing: Degrees) -> List<Shape> {
+fn Piece.swung(self, swing: Degrees) -> List<Shape> {
   (sin, cos) = (F64(swing).to_radians().sin(), F64(swing).to_radians().cos())
-  shapes.map(shape => shape.moved(point => {
-    (x, y) = (F64(point.x), F64(point.y))
-    Point.near(x * cos - y * sin, x * sin + y * cos)
-  }))
+  hand = turned(@hand, sin, cos)
+  @shapes.map(shape => shape.moved(point => turned(point, sin, cos)))
+    + @prop.map(shape => shape.moved(point => Point { x: hand.x + point.x, y: hand.y + point.y }))
+}
+
+fn turned(point: Point, sin: F64, cos: F64) -> Point {
+  (x, y) = (F64(point.x), F64(point.y))
+  Point.near(x * cos - y * sin, x * sin + y * cos)
 }
 
 fn placed(shapes: [Shape], joint: Point, size: Percent) -> List<Shape> {

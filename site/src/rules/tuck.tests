@@ -6,7 +6,8 @@ fn stick(length: Length, swing: Degrees) -> Piece {
     joint: Point { x: 900, y: 4100 },
     shapes: [shape],
     swing,
-    is_in_front: true,
+    least_swing: min(swing, 0),
+    most_swing: max(swing, 0),
   }
 }
 
@@ -27,6 +28,15 @@ test "a piece that's too long for the page shrinks toward its joint" {
   tucked = tuck(stick(4000, 0), :middle)
   expect (tucked.swing, tucked.size) == (0, 50)
   expect tucked.shapes[0].points == [Point { x: 900, y: 4100 }, Point { x: 2900, y: 4100 }]
+}
+
+test "a prop stays upright, and the arm is lowered to make room for it" {
+  flag = Shape { style: :line, points: [Point { x: 0, y: 0 }, Point { x: 0, y: -900 }] }
+  arm = Piece { ..stick(1000, 0), hand: Point { x: 1000, y: 0 }, prop: [flag], most_swing: 45 }
+  tucked = tuck(arm, :middle)
+  expect (tucked.swing, tucked.size) == (30, 100)
+  expect tucked.behind_body().size == 1
+  expect tucked.before_body()[0].points == [Point { x: 1766, y: 4600 }, Point { x: 1766, y: 3700 }]
 }
 
 test "a joint that's on a cut is moved off it" {

@@ -12,18 +12,14 @@ pub view Drawing(part: Part, coat: Coat) {
   <g class="drawing" stroke-width={pen_width}>
     <clipPath id="clip-{@id}"><path d={@body}/></clipPath>
     for i, piece in part.pieces key i {
-      if not piece.wish.is_in_front {
-        <Shapes class="piece" shapes={piece.shapes} coat={coat}/>
-      }
+      <Shapes class="piece" shapes={piece.behind_body()} coat={coat}/>
     }
     <path class="patch" d={@body} fill={color(part.paint, coat)}/>
     <Shapes clip-path="url(#clip-{@id})" shapes={part.markings} coat={coat}/>
     <path class="line left-side" d={open(part.outline.left)}/>
     <path class="line right-side" d={open(part.outline.right)}/>
     for i, piece in part.pieces key i {
-      if piece.wish.is_in_front {
-        <Shapes class="piece" shapes={piece.shapes} coat={coat}/>
-      }
+      <Shapes class="piece" shapes={piece.before_body()} coat={coat}/>
     }
   </g>
 }
