@@ -27,7 +27,7 @@ pub table Species | label: Str  | coat: Coat | given_name: Str {
   dragon          | "Dragon"    | :tomato    | "Scorchimus"
   ballerina       | "Ballerina" | :bubblegum | "Twirlina"
   pirate          | "Pirate"    | :tomato    | "Yohobeard"
-  bee             | "Bee"       | :custard   | "Buzzlewig"
+  bee             | "Bee"       | :custard   | "Bumblewig"
 }
 
 pub Species is Json

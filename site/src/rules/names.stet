@@ -4,6 +4,7 @@ import unicode
 import ./layout { Band }
 
 pub const max_letters = 15
+const max_bytes = 4 * max_letters
 
 const vowels = "aeiouàáâãäåæèéêëìíîïòóôõöøùúûüāēīōūąęěůőűœı"
 
@@ -12,8 +13,10 @@ const blends = "bl br ch cl cr dr fl fr gl gr ph pl pr sh th tr wh"
 
 // A strip's share of a name can be said by itself. After the head it starts with a consonant, so
 // two vowels never run together across a cut.
-pub type Opening = Text where has_vowel(it.char_list())
-pub type Link = Text where has_vowel(it.char_list()) and not is_vowel_at(it.char_list(), 0)
+pub type Opening = Text where it.size <= max_bytes and has_vowel(it.char_list())
+
+pub type Link = Text
+  where it.size <= max_bytes and has_vowel(it.char_list()) and not is_vowel_at(it.char_list(), 0)
 
 pub data Name is Json { head: Opening, middle: Link, legs: Link }
 

@@ -1,0 +1,125 @@
+// The book that's being made: who is in it, in what order, and what its cover says.
+import json { Json }
+import ../art/dials { Dials }
+import ../art/species { Species }
+import ../rules/names { NameProblem }
+import ./character { Character }
+
+// It takes two to mix, and scissors won't go through many more than twelve.
+pub const min_characters = 2
+pub const max_characters = 12
+pub const max_cover_length = 40
+
+pub type CoverLine = Text where it.char_count() <= max_cover_length
+
+pub type Book {
+  pub readonly characters: List<Character>,
+  pub title: CoverLine = "The Mixed-Up Creature Book",
+  pub dedication: CoverLine = "",
+}
+  claim min_characters <= @characters.size <= max_characters
+  // Nobody is in the book twice, and everybody has a name of their own.
+  // allow(slow-guard): there are at most twelve characters.
+  claim every later in 0..@characters.size {
+    every earlier in 0..later { are_different(@characters[earlier], @characters[later]) }
+  }
+
+pub Book is Json
+
+fn are_different(a: Character, b: Character) -> Bool {
+  a.id != b.id and a.name.spelled() != b.name.spelled()
+}
+
+pub fn Book.find(self, id: Int) -> read Character? { @characters.first_where(it => it.id == id) }
+pub fn Book.is_full(self) -> Bool { @characters.size == max_characters }
+pub fn Book.can_remove(self) -> Bool { @characters.size > min_characters }
+
+// Returns none if these characters wouldn't make a book.
+fn Book.of(take characters: List<Character>) -> Book? {
+  if not (min_characters <= characters.size <= max_characters) { return none }
+  for later in 0..characters.size {
+    if not characters[..later].all(it => are_different(it, characters[later])) { return none }
+  }
+
+  Book { characters }
+}
+
+// The book that a first visit starts with.
+pub fn Book.sample() -> Book {
+  cast: List<(Species, Dials)> = [
+    (:skeleton, Dials { kick: 3 }),
+    (:diver, Dials { feet: 3 }),
+    (:hen, Dials { eyes: 3, belly: 2 }),
+    (:frog, Dials { arms: 2 }),
+    (:witch, Dials { hat: 3, kick: -4 }),
+    (:octopus, Dials { head: 2 }),
+  ]
+
+  characters =
+    List.filled_by(cast.size, i => Character { ..Character(i, cast[i].0), dials: cast[i].1 })
+  Book.of(characters) else panic("the sample's characters are all different")
+}
+
+// Makes a character that could join the book. A second of its kind looks different from the first.
+pub fn Book.newcomer(self, species: Species, seed: u32) -> Character {
+  var character = Character((@characters.map(it => it.id).max() else 0) + 1, species)
+  has_relative = @characters.any(it => it.species == species)
+  if has_relative { character.surprise(seed) }
+  if has_relative or @characters.any(it => it.name.spelled() == character.name.spelled()) {
+    character.name = @invent_name(seed)
+  }
+
+  character
+}
+
+pub fn Book.invent_name(self, seed: u32) -> names.Name {
+  names.invent(seed, @characters.map(it => it.name))
+}
+
+// Returns false if there's no room, or the character is there already.
+pub fn Book.add(edit self, character: Character) -> ignorable Bool {
+  claim result
+    == (not old @is_full() and every it in old @characters { are_different(it, character) })
+  claim @characters == if result { old @characters + [character] } else { old @characters }
+
+  if @is_full() or not @characters.all(it => are_different(it, character)) { return false }
+  @characters.push(character)
+  true
+}
+
+pub fn Book.remove(edit self, id: Int) {
+  claim if old @can_remove() {
+    every it in @characters { it.id != id }
+  }
+
+  claim every it in old @characters { it.id == id or @characters.has(it) }
+
+  at = @characters.find_where(it => it.id == id) else return
+  if @can_remove() { @characters.remove(at) }
+}
+
+// Replaces the character that has the same id.
+pub fn Book.update(edit self, character: Character) {
+  claim if fails { identical(self, old self) }
+  claim @characters.size == old @characters.size
+  claim if succeeds {
+    every i, it in old @characters {
+      @characters[i] == if it.id == character.id { character } else { it }
+    }
+  }
+
+  at = @characters.find_where(it => it.id == character.id) else return
+  if @characters.any(it => it.id != character.id and not are_different(it, character)) {
+    fail NameProblem.taken
+  }
+
+  @characters[at] = character
+}
+
+pub fn Book.move(edit self, from: Int, to: Int) {
+  require 0 <= from < @characters.size and 0 <= to < @characters.size
+  claim is_permutation(@characters, old @characters) and @characters[to] == (old @characters)[from]
+
+  character = @characters.remove(from)
+  @characters.insert(to, character)
+}

@@ -1,0 +1,48 @@
+fn names_in(book: Book) -> List<Text> { book.characters.map(it => it.name.spelled()) }
+
+test "every kind has a name in three syllables" {
+  given = Species.all.map(kind => Character(0, kind).name)
+  expect given.map(it => "{it.head}-{it.middle}-{it.legs}").join(" ")
+    == "Ske-li-bop Bub-ble-glug Cluc-ka-doo Blee-po-tron Rib-bi-ton He-xa-bel Grow-ly-puss"
+      + " Squi-shy-pod Scor-chi-mus Twir-li-na Yo-ho-beard Bum-ble-wig"
+}
+
+test "newcomers are taken until the book is full" (kinds: [Species; 7], seed: u32) {
+  var book = Book.sample()
+  for i, kind in kinds { expect book.add(book.newcomer(kind, seed)) == (i < 6) }
+}
+
+test "a second hen has another name and another color" (seed: u32) {
+  hen = Book.sample().newcomer(:hen, seed)
+  expect hen.name.spelled() != "Cluckadoo" and hen.coat != Species.hen.coat
+}
+
+test "a newcomer is renamed if somebody has taken its name" {
+  var book = Book.sample()
+  book.update(Character { ..book.characters[0], name: Character(0, :bee).name })
+  expect book.add(book.newcomer(:bee, 0))
+}
+
+test "two characters can't share a name" {
+  var book = Book.sample()
+  twin = Character { ..book.characters[0], name: book.characters[1].name }
+  expect book.update(twin) fails NameProblem.taken
+}
+
+test "the last two characters stay" {
+  var book = Book.sample()
+  for id in 0..6 { book.remove(id) }
+  expect names_in(book) == ["Hexabel", "Squishypod"]
+}
+
+test "a move leaves the others in order" {
+  var book = Book.sample()
+  book.move(0, 2)
+  expect names_in(book)[..4] == ["Bubbleglug", "Cluckadoo", "Skelibop", "Ribbiton"]
+}
+
+test "a saved book reads back, unless it has been given twins" {
+  saved = json.encode(Book.sample())
+  expect json.try_decode<Book>(saved) == Book.sample()
+  expect json.try_decode<Book>(saved.replace(`"id":1`, `"id":0`)) is none
+}
