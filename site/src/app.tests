@@ -1,6 +1,70 @@
-import test_tabs { css, open_tab }
+import test_tabs { BrowserTab, css, open_tab, wait }
 
-test "the skeleton is drawn in three parts" with test_tabs {
+with test_tabs
+
+// The kinds of creature on the right-hand page, from the head down.
+fn pictured(tab: BrowserTab) -> List<Text> {
+  ["head", "middle", "legs"].map(band => {
+    tab.attribute(css(".strip-{band} .right-page .picture-strip"), "data-species") else "nothing"
+  })
+}
+
+fn caption(tab: BrowserTab) -> List<Text> { tab.texts(css(".caption > *")) }
+
+test "the book opens at a mixture, with its name and its sentence" {
   tab = open_tab("/")
-  expect tab.count(css("[aria-label=Skeleton] .drawing")) == 3
+  expect pictured(tab) == ["hen", "skeleton", "diver"]
+  expect tab.texts(css(".left-page .syllable")) == ["Cluck-", "li-", "glug"]
+  expect caption(tab) == [
+    "Creature 74 of 216",
+    "Cluckliglug",
+    "This terribly fussy hen sips tea that runs straight through and flip-flops down the stairs.",
+  ]
+}
+
+test "each strip turns by itself, and goes round at the ends" {
+  tab = open_tab("/")
+  tab.click("Next head")
+  tab.click("Previous middle")
+  wait(1s)
+  expect pictured(tab) == ["frog", "octopus", "diver"]
+  expect caption(tab)[..2] == ["Creature 140 of 216", "Ribshyglug"]
+  expect tab.texts(css(".left-page .syllable")) == ["Rib-", "shy-", "glug"]
+}
+
+test "a turning leaf has one picture on its front, and the next one's words on its back" {
+  tab = open_tab("/")
+  tab.click("Next head")
+  expect tab.attribute(css(".leaf .picture-strip"), "data-species") == "hen"
+  expect tab.texts(css(".strip-head .syllable")) == ["Cluck-", "Rib-"]
+  wait(1s)
+  expect tab.count(css(".leaf")) == 0
+}
+
+test "quick presses all count" {
+  tab = open_tab("/")
+  for _ in 0..3 { tab.click("Next legs") }
+  tab.click("Previous legs")
+  wait(1s)
+  expect pictured(tab) == ["hen", "skeleton", "frog"] and tab.count(css(".leaf")) == 0
+}
+
+test "a part can be picked, and the rest matched to the head" {
+  tab = open_tab("/")
+  tab.click("Hexabel’s head")
+  expect tab.attribute("Hexabel’s head", "aria-pressed") == "true"
+  tab.click("Match the head")
+  wait(1s)
+  expect pictured(tab) == ["witch", "witch", "witch"] and caption(tab)[1] == "Hexabel"
+  expect tab.is_disabled("Match the head")
+}
+
+test "mixing them up turns every strip" {
+  tab = open_tab("/")
+  for _ in 0..5 {
+    before = pictured(tab)
+    tab.click("Mix them up")
+    wait(1s)
+    for i, kind in pictured(tab) { expect kind != before[i] }
+  }
 }

@@ -18,7 +18,7 @@ import ./species/witch
 pub table Species | label: Str  | coat: Coat | given_name: Str {
   skeleton        | "Skeleton"  | :midnight  | "Skelibop"
   diver           | "Diver"     | :lagoon    | "Bubbleglug"
-  hen             | "Hen"       | :custard   | "Cluckadoo"
+  hen             | "Hen"       | :custard   | "Cluckledoo"
   robot           | "Robot"     | :puddle    | "Bleepotron"
   frog            | "Frog"      | :pea       | "Ribbiton"
   witch           | "Witch"     | :plum      | "Hexabel"

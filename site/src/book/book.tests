@@ -3,7 +3,7 @@ fn names_in(book: Book) -> List<Text> { book.characters.map(it => it.name.spelle
 test "every kind has a name in three syllables" {
   given = Species.all.map(kind => Character(0, kind).name)
   expect given.map(it => "{it.head}-{it.middle}-{it.legs}").join(" ")
-    == "Ske-li-bop Bub-ble-glug Cluc-ka-doo Blee-po-tron Rib-bi-ton He-xa-bel Grow-ly-puss"
+    == "Ske-li-bop Bub-ble-glug Cluck-le-doo Blee-po-tron Rib-bi-ton He-xa-bel Grow-ly-puss"
       + " Squi-shy-pod Scor-chi-mus Twir-li-na Yo-ho-beard Bum-ble-wig"
 }
 
@@ -14,7 +14,7 @@ test "newcomers are taken until the book is full" (kinds: [Species; 7], seed: u3
 
 test "a second hen has another name and another color" (seed: u32) {
   hen = Book.sample().newcomer(:hen, seed)
-  expect hen.name.spelled() != "Cluckadoo" and hen.coat != Species.hen.coat
+  expect hen.name.spelled() != "Cluckledoo" and hen.coat != Species.hen.coat
 }
 
 test "a newcomer is renamed if somebody has taken its name" {
@@ -38,7 +38,7 @@ test "the last two characters stay" {
 test "a move leaves the others in order" {
   var book = Book.sample()
   book.move(0, 2)
-  expect names_in(book)[..4] == ["Bubbleglug", "Cluckadoo", "Skelibop", "Ribbiton"]
+  expect names_in(book)[..4] == ["Bubbleglug", "Cluckledoo", "Skelibop", "Ribbiton"]
 }
 
 test "a saved book reads back, unless it has been given twins" {

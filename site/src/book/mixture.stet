@@ -1,0 +1,54 @@
+// Where the book is open. Each strip can be at a different character.
+import ../rules/layout { Band }
+import ../rules/names { Name }
+import ./book { Book }
+import ./character { Character }
+
+// These count pages turned, and wrap around, so a mixture suits a book of any length.
+pub data Mixture { head: Int, middle: Int, legs: Int }
+
+pub fn Mixture.turns(self, band: Band) -> edit Int {
+  match band {
+    :head => @head
+    :middle => @middle
+    :legs => @legs
+  }
+}
+
+pub fn Mixture.position(self, band: Band, book: Book) -> Int {
+  claim 0 <= result < book.characters.size
+
+  @turns(band).floor_mod(book.characters.size)
+}
+
+pub fn Mixture.character(self, band: Band, book: Book) -> read Character {
+  book.characters[@position(band, book)]
+}
+
+pub fn Mixture.name(self, book: Book) -> Name {
+  claim every band: Band {
+    result.syllable(band) == @character(band, book).name.syllable(band)
+  }
+
+  Name {
+    head: @character(:head, book).name.head,
+    middle: @character(:middle, book).name.middle,
+    legs: @character(:legs, book).name.legs,
+  }
+}
+
+pub fn Mixture.sentence(self, book: Book) -> Text {
+  Band.all.map(band => @character(band, book).story.line(band)).join(" ")
+}
+
+pub fn Mixture.is_whole(self, book: Book) -> Bool {
+  Band.all.all(band => @position(band, book) == @position(:head, book))
+}
+
+pub fn count(book: Book) -> Int { book.characters.size.pow(3) }
+
+// Which of all the mixtures this is, from 1.
+pub fn Mixture.number(self, book: Book) -> Int {
+  size = book.characters.size
+  (@position(:head, book) * size + @position(:middle, book)) * size + @position(:legs, book) + 1
+}

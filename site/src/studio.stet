@@ -1,0 +1,23 @@
+// The book that's being worked on, and what follows from it.
+import ./art/figure { Part }
+import ./art/species { Species }
+import ./book/book { Book }
+import ./book/character { Character }
+import ./rules/layout { Band }
+import ./rules/seams { Widths }
+
+pub var book = Book.sample()
+
+// Reading the sketches is slow, so it's done once.
+live sketches = Species.all.map(species => species.sketch())
+
+pub live widths = seams.agree(@book.characters.map(character => own_widths(character)))
+
+pub fn own_widths(character: Character) -> Widths {
+  figure.own_widths(@sketches[Int(character.species)], character.dials)
+}
+
+// Every picture on the page comes from here, so they all have the same widths.
+pub fn fitted(character: Character, band: Band) -> Part {
+  figure.fit(@sketches[Int(character.species)], character.dials, band, @widths)
+}

@@ -1,0 +1,1 @@
+text { font-family: var(--font-book) }
