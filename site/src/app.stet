@@ -1,8 +1,35 @@
+import widgets/tabs
 import ./views/flip { FlipThrough }
+import ./views/workshop { Workshop }
+
+table Room | label: Str {
+  flip     | "Flip through"
+  workshop | "Make characters"
+}
+
+var room = Room.flip
 
 view Page() {
   <div class="app">
-    <header class="masthead"><h1>"The Mixed-Up Creature Book"</h1></header>
-    <main><FlipThrough/></main>
+    <header class="masthead">
+      <h1>"The Mixed-Up Creature Book"</h1>
+      <tabs.Tabs
+        id="rooms"
+        aria-label="What to do"
+        items={Room.all}
+        selected={@room}
+        on.select={@room = value}
+      >
+        view label(tab) { {tab.label} }
+      </tabs.Tabs>
+    </header>
+    <main>
+      <tabs.Panel id="rooms">
+        match @room {
+          :flip => <FlipThrough/>
+          :workshop => <Workshop/>
+        }
+      </tabs.Panel>
+    </main>
   </div>
 }

@@ -21,3 +21,14 @@ pub fn own_widths(character: Character) -> Widths {
 pub fn fitted(character: Character, band: Band) -> Part {
   figure.fit(@sketches[Int(character.species)], character.dials, band, @widths)
 }
+
+pub fn update(character: Character) { @book.update(character) }
+
+// For a change that leaves the name alone, and so can't be refused.
+pub fn adjust(id: Int, change: fn(edit Character)) {
+  var character: Character = copy @book.find(id) else return
+  change(edit character)
+  update(character) catch _ { panic("only a new name can be refused") }
+}
+
+pub fn new_seed() -> u32 { u32(Random.below(1 << 32)) }

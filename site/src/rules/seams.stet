@@ -2,7 +2,7 @@
 import ./layout { Band, Cut, Length, Point, per_millimeter }
 
 // A bend fades out over this distance from its cut, which is 22 mm.
-const bend_reach = 1100
+pub const bend_reach = 1100
 
 // An outline straightens over its last 5 mm, so that it leaves no corner at the cut.
 const straight_reach = 250

@@ -95,21 +95,24 @@ fn Room.nearest_to(self, point: Point) -> Point {
   Point { x: point.x.clamp(@left, @right), y: point.y.clamp(@top, @bottom) }
 }
 
-// Tries the nearest poses first, and trades pose against size. Three degrees are worth one percent.
+// Tries the nearest poses first, and picks the one that costs least in pose and in size.
 fn best_swing(piece: Piece, joint: Point, room: Room) -> Degrees {
   var best = piece.swing
-  var best_score: Int = largest_size(piece.swung(best), joint, room)
+  var least_cost = cost(0, largest_size(piece.swung(best), joint, room))
   for steps in 1..=60 {
-    if 100 - steps <= best_score { break }
+    if cost(steps, 100) >= least_cost { break }
     for swing in [piece.swing - steps * swing_step, piece.swing + steps * swing_step] {
       if swing < piece.least_swing or swing > piece.most_swing { continue }
-      score = largest_size(piece.swung(swing), joint, room) - steps
-      if score > best_score { (best, best_score) = (swing, score) }
+      this_cost = cost(steps, largest_size(piece.swung(swing), joint, room))
+      if this_cost < least_cost { (best, least_cost) = (swing, this_cost) }
     }
   }
 
   best
 }
+
+// Nobody notices a little shrinking, but a lot of it is worse than any pose.
+fn cost(steps: Int, size: Percent) -> Int { 40 * steps + (100 - size) * (100 - size) }
 
 fn Piece.swung(self, swing: Degrees) -> List<Shape> {
   (sin, cos) = (F64(swing).to_radians().sin(), F64(swing).to_radians().cos())

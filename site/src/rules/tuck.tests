@@ -18,9 +18,9 @@ test "a piece with room to spare is left as it is" {
 }
 
 test "an arm that's raised across the neck is lowered" {
-  // There's room for it to rise by 400. That allows 21°, but 1000 sin 24° is 407.
+  // There's room for it to rise by 400, and 1000 sin 24° is 407.
   tucked = tuck(stick(1000, -60), :middle)
-  expect (tucked.swing, tucked.size) == (-21, 100)
+  expect (tucked.swing, tucked.size) == (-24, 98)
   expect tucked.wish.untucked()[0].points[1] == Point { x: 1400, y: 3234 }
 }
 

@@ -47,4 +47,4 @@ view Shapes(shapes: [Shape], coat: Coat, ...g) {
 
 pub fn open(points: [Point]) -> Text { "M" + points.map(point => "{point.x},{point.y}").join(" ") }
 
-fn closed(points: [Point]) -> Text { open(points) + "Z" }
+pub fn closed(points: [Point]) -> Text { open(points) + "Z" }

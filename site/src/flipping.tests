@@ -1,13 +1,7 @@
 import test_tabs { BrowserTab, css, open_tab, wait }
+import ./helpers { open_workshop, pictured, points_of }
 
 with test_tabs
-
-// The kinds of creature on the right-hand page, from the head down.
-fn pictured(tab: BrowserTab) -> List<Text> {
-  ["head", "middle", "legs"].map(band => {
-    tab.attribute(css(".strip-{band} .right-page .picture-strip"), "data-species") else "nothing"
-  })
-}
 
 fn caption(tab: BrowserTab) -> List<Text> { tab.texts(css(".caption > *")) }
 
@@ -66,5 +60,29 @@ test "mixing them up turns every strip" {
     tab.click("Mix them up")
     wait(1s)
     for i, kind in pictured(tab) { expect kind != before[i] }
+  }
+}
+
+// Where the drawn sides of one strip touch a cut.
+fn touching(tab: BrowserTab, band: Str, y: Int) -> List<Int> {
+  sides =
+    ["left", "right"].flat_map(side => points_of(tab, ".strip-{band} .right-page .{side}-side"))
+  sides.filter(point => point.1 == y).map(point => point.0)
+}
+
+test "every part that's drawn meets each cut at the same two points, after dials are turned" {
+  set_time_limit(120s)
+  tab = open_workshop()
+  tab.type("Belly", "10")
+  tab.type("Head", "10")
+  expect tab.texts(css(".measure")) == ["21 mm", "42 mm"]
+  tab.click("Flip through")
+  for _ in 0..6 {
+    for band in ["head", "middle", "legs"] { tab.click("Next {band}") }
+    wait(1s)
+    expect touching(tab, "head", 3600) == [-525, 525]
+      and touching(tab, "middle", 3600) == [-525, 525]
+    expect touching(tab, "middle", 6700) == [-1050, 1050]
+      and touching(tab, "legs", 6700) == [-1050, 1050]
   }
 }

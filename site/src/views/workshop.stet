@@ -1,0 +1,83 @@
+// Where characters are chosen and exaggerated.
+import icons { Icon }
+import ../art/colors { Coat }
+import ../art/dials { Dial, Dials, Setting }
+import ../book/character { Character }
+import ../rules/layout { Band }
+import ../studio
+import ./bench { Bench, FittingNotes }
+
+pub view Workshop() {
+  live character = studio.book.characters[0]
+
+  <div class="workshop">
+    <div class="picture"><Bench character={@character}/></div>
+    <div class="parts">
+      for band in Band.all key band { <PartControls character={@character} band={band}/> }
+    </div>
+    <div class="identity">
+      <Coats character={@character}/>
+      <Actions character={@character}/>
+      <FittingNotes character={@character}/>
+    </div>
+  </div>
+}
+
+view PartControls(character: Character, band: Band) {
+  <section class="part" aria-label="The {band.name}">
+    for dial in Dial.all.filter(it => it.band == band) key dial {
+      <DialControl character={character} dial={dial}/>
+    }
+  </section>
+}
+
+view DialControl(character: Character, dial: Dial) {
+  fn turn_to(setting: Setting) {
+    studio.adjust(character.id, it => it.dials.at(dial) = setting)
+  }
+
+  <label class="dial">
+    {dial.label}
+    <input
+      type="range"
+      aria-label={dial.label}
+      min="-10"
+      max="10"
+      value={character.dials.at(dial)}
+      on.input={turn_to(value)}
+    />
+    <small><span>{dial.low}</span><span>{dial.high}</span></small>
+  </label>
+}
+
+view Coats(character: Character) {
+  <div class="coats" role="group" aria-label="Color">
+    <h3>"Color"</h3>
+    for coat in Coat.all key coat {
+      <button
+        class="plain"
+        aria-label={coat.label}
+        aria-pressed={coat == character.coat}
+        style.background-color={coat.main}
+        on.click={studio.adjust(character.id, it => it.coat = coat)}
+      ></button>
+    }
+  </div>
+}
+
+view Actions(character: Character) {
+  fn surprise() {
+    seed = studio.new_seed()
+    studio.adjust(character.id, it => it.surprise(seed))
+  }
+
+  <div class="row">
+    <button class="primary" on.click={surprise()}><Icon name={icons.dices}/>"Surprise me"</button>
+    <button
+      disabled={character.dials == Dials {}}
+      on.click={studio.adjust(character.id, it => it.dials = Dials {})}
+    >
+      "Reset dials"
+    </button>
+  </div>
+}
