@@ -22,3 +22,11 @@ pub fn points_of(tab: BrowserTab, selector: Str) -> List<(Int, Int)> {
     (x.to_int() else panic("a bad x"), y?.to_int() else panic("a bad y"))
   })
 }
+
+// The names in the workshop's row of characters.
+pub fn cast(tab: BrowserTab) -> List<Text> { tab.texts(css(".cast .tile")) }
+
+pub fn add(tab: BrowserTab, species: Str) {
+  tab.click("Add a character")
+  tab.click("Add the {species}")
+}

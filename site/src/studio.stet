@@ -8,6 +8,13 @@ import ./rules/seams { Widths }
 
 pub var book = Book.sample()
 
+var chosen_id = 0
+
+// The character that's on the workbench.
+pub live chosen: Character = @book.find(@chosen_id) else @book.characters[0]
+
+pub fn choose(id: Int) { @chosen_id = id }
+
 // Reading the sketches is slow, so it's done once.
 live sketches = Species.all.map(species => species.sketch())
 
@@ -32,3 +39,17 @@ pub fn adjust(id: Int, change: fn(edit Character)) {
 }
 
 pub fn new_seed() -> u32 { u32(Random.below(1 << 32)) }
+
+pub fn add(species: Species) {
+  newcomer = @book.newcomer(species, new_seed())
+  if @book.add(newcomer) { choose(newcomer.id) }
+}
+
+// The next character along takes its place on the bench.
+pub fn remove(id: Int) {
+  at = @book.characters.find_where(it => it.id == id) else return
+  @book.remove(id)
+  choose(@book.characters[min(at, @book.characters.size - 1)].id)
+}
+
+pub fn move(from: Int, to: Int) { @book.move(from, to) }

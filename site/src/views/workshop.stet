@@ -6,10 +6,12 @@ import ../book/character { Character }
 import ../rules/layout { Band }
 import ../studio
 import ./bench { Bench, FittingNotes }
+import ./cast { Cast }
 
 pub view Workshop() {
-  live character = studio.book.characters[0]
+  live character = studio.chosen
 
+  <Cast/>
   <div class="workshop">
     <div class="picture"><Bench character={@character}/></div>
     <div class="parts">
@@ -79,5 +81,15 @@ view Actions(character: Character) {
     >
       "Reset dials"
     </button>
+    <button
+      class="ghost"
+      disabled={not studio.book.can_remove()}
+      on.click={studio.remove(character.id)}
+    >
+      <Icon name={icons.trash_2}/>"Take out of the book"
+    </button>
+    if not studio.book.can_remove() {
+      <small class="muted">"It takes two characters to mix."</small>
+    }
   </div>
 }

@@ -1,0 +1,60 @@
+import test_tabs { BrowserTab, css, role }
+import ./helpers { add, cast, open_workshop, pictured }
+
+with test_tabs
+
+fn on_bench(tab: BrowserTab) -> Text { tab.attribute(css(".bench > svg"), "aria-label") else "" }
+
+test "each character keeps its own dials" {
+  tab = open_workshop()
+  tab.type("Eyes", "-7")
+  tab.click("Cluckledoo")
+  expect on_bench(tab) == "Cluckledoo" and tab.value("Eyes") == "3"
+  tab.click("Skelibop")
+  expect tab.value("Eyes") == "-7"
+}
+
+test "a newcomer goes at the end, and onto the bench, and makes more mixtures" {
+  tab = open_workshop()
+  add(tab, "dragon")
+  expect cast(tab)[5..] == ["Squishypod", "Scorchimus"] and on_bench(tab) == "Scorchimus"
+  expect tab.count(role(:dialog)) == 0
+  tab.click("Flip through")
+  expect tab.texts(css(".count")) == ["Creature 100 of 343"]
+}
+
+test "closing the gallery adds nobody" {
+  tab = open_workshop()
+  tab.click("Add a character")
+  expect tab.texts(css(".kinds small")).size == 6
+  tab.press("escape")
+  expect cast(tab).size == 6 and tab.count(role(:dialog)) == 0
+}
+
+test "the book is full at twelve, even if they're all hens" {
+  set_time_limit(120s)
+  tab = open_workshop()
+  for _ in 0..6 { add(tab, "hen") }
+  expect Set.of(cast(tab)).size == 12 and tab.is_disabled("The book is full at 12")
+}
+
+test "taking a character out puts the next on the bench, until two are left" {
+  tab = open_workshop()
+  tab.click("Hexabel")
+  tab.click("Take out of the book")
+  expect on_bench(tab) == "Squishypod"
+  for _ in 0..3 { tab.click("Take out of the book") }
+  expect cast(tab) == ["Skelibop", "Bubbleglug"] and on_bench(tab) == "Bubbleglug"
+  expect tab.is_disabled("Take out of the book")
+    and tab.is_visible("It takes two characters to mix.")
+
+  // The book was open at the hen's head, which has gone.
+  tab.click("Flip through")
+  expect pictured(tab) == ["skeleton", "skeleton", "diver"]
+}
+
+test "characters can be dragged into another order" {
+  tab = open_workshop()
+  tab.drag("Skelibop", "Cluckledoo")
+  expect cast(tab)[..4] == ["Bubbleglug", "Cluckledoo", "Skelibop", "Ribbiton"]
+}
