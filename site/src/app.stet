@@ -1,4 +1,5 @@
 import widgets/tabs
+import widgets/toasts
 import ./views/flip { FlipThrough }
 import ./views/workshop { Workshop }
 
@@ -31,5 +32,6 @@ view Page() {
         }
       </tabs.Panel>
     </main>
+    <toasts.ToastList/>
   </div>
 }

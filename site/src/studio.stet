@@ -1,9 +1,11 @@
 // The book that's being worked on, and what follows from it.
+import widgets/toasts
 import ./art/figure { Part }
 import ./art/species { Species }
 import ./book/book { Book }
 import ./book/character { Character }
 import ./rules/layout { Band }
+import ./rules/names { Name }
 import ./rules/seams { Widths }
 
 pub var book = Book.sample()
@@ -29,14 +31,13 @@ pub fn fitted(character: Character, band: Band) -> Part {
   figure.fit(@sketches[Int(character.species)], character.dials, band, @widths)
 }
 
-pub fn update(character: Character) { @book.update(character) }
-
-// For a change that leaves the name alone, and so can't be refused.
 pub fn adjust(id: Int, change: fn(edit Character)) {
   var character: Character = copy @book.find(id) else return
   change(edit character)
-  update(character) catch _ { panic("only a new name can be refused") }
+  @book.update(character) catch problem { toasts.show(problem.advice, kind: :error) }
 }
+
+pub fn rename(id: Int, name: Name) { adjust(id, it => it.name = name) }
 
 pub fn new_seed() -> u32 { u32(Random.below(1 << 32)) }
 

@@ -76,6 +76,16 @@ pub fn Book.invent_name(self, seed: u32) -> names.Name {
   names.invent(seed, @characters.map(it => it.name))
 }
 
+// The name that a character would get from what's been typed.
+pub fn Book.name_for(self, character: Character, typed: Str) -> names.Name {
+  name = names.from_typed(typed, character.name)
+  if @characters.any(it => it.id != character.id and it.name.spelled() == name.spelled()) {
+    fail NameProblem.taken
+  }
+
+  name
+}
+
 // Returns false if there's no room, or the character is there already.
 pub fn Book.add(edit self, character: Character) -> ignorable Bool {
   claim result

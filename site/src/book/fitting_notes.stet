@@ -25,6 +25,6 @@ fn what_was_done(piece: Tucked) -> Text {
   if piece.swing == piece.wish.swing {
     "shrunk to {piece.size}%"
   } else {
-    "moved, and shrunk to {piece.size}%"
+    "moved and shrunk to {piece.size}%"
   }
 }

@@ -3,10 +3,12 @@ import icons { Icon }
 import ../art/colors { Coat }
 import ../art/dials { Dial, Dials, Setting }
 import ../book/character { Character }
+import ../book/story { max_line_length }
 import ../rules/layout { Band }
 import ../studio
 import ./bench { Bench, FittingNotes }
 import ./cast { Cast }
+import ./naming { NameField }
 
 pub view Workshop() {
   live character = studio.chosen
@@ -18,6 +20,7 @@ pub view Workshop() {
       for band in Band.all key band { <PartControls character={@character} band={band}/> }
     </div>
     <div class="identity">
+      <NameField character={@character} key={@character.id}/>
       <Coats character={@character}/>
       <Actions character={@character}/>
       <FittingNotes character={@character}/>
@@ -26,10 +29,23 @@ pub view Workshop() {
 }
 
 view PartControls(character: Character, band: Band) {
+  fn retell(line: Str) {
+    studio.adjust(character.id, it => it.story.line(band) = line.first_chars(max_line_length))
+  }
+
   <section class="part" aria-label="The {band.name}">
     for dial in Dial.all.filter(it => it.band == band) key dial {
       <DialControl character={character} dial={dial}/>
     }
+    <label class="words">
+      "Words"
+      <input
+        aria-label="Words for the {band.name}"
+        maxlength={max_line_length}
+        value={character.story.line(band)}
+        on.input={retell(value)}
+      />
+    </label>
   </section>
 }
 

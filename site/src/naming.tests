@@ -1,0 +1,65 @@
+import test_tabs { BrowserTab, css }
+import ./helpers { cast, open_workshop }
+
+with test_tabs
+
+fn syllables(tab: BrowserTab) -> List<Text> { tab.texts(css(".naming span")) }
+
+test "a name is split as it's typed, and goes into the book at Enter" {
+  tab = open_workshop()
+  tab.type("Name", "barnaby")
+  expect syllables(tab) == ["Bar", "na", "by"] and cast(tab)[0] == "Skelibop"
+  tab.press("enter")
+  expect tab.value("Name") == "Barnaby" and cast(tab)[0] == "Barnaby"
+  tab.click("Flip through")
+  expect tab.texts(css(".caption h2")) == ["Clucknaglug"]
+}
+
+test "a short name borrows its ending" {
+  tab = open_workshop()
+  tab.type("Name", "Tom")
+  tab.press("enter")
+  expect tab.value("Name") == "Tomlibop" and syllables(tab) == ["Tom", "li", "bop"]
+}
+
+test "a name that's left in the field goes to the character that it was typed for" {
+  tab = open_workshop()
+  tab.type("Name", "Barnaby")
+  tab.click("Cluckledoo")
+  expect cast(tab)[..3] == ["Barnaby", "Bubbleglug", "Cluckledoo"]
+  expect tab.value("Name") == "Cluckledoo"
+}
+
+test "a name that won't do is explained, and the old one stays" {
+  tab = open_workshop()
+  for (typed, advice) in [
+    ("", "Every character needs a name."),
+    ("Mary Jane", "Use one word, with only letters in it."),
+    ("Grrr", "A name needs an a, e, i, o, u or y."),
+    ("hexabel", "Another character already has that name."),
+  ] {
+    tab.type("Name", typed)
+    tab.press("enter")
+    expect tab.texts(css("#name-reading")) == ["{advice} It’s still Skelibop."]
+  }
+
+  tab.press("escape")
+  expect tab.value("Name") == "Skelibop" and cast(tab)[0] == "Skelibop"
+}
+
+test "an invented name replaces a mistake that was left in the field" {
+  tab = open_workshop()
+  tab.type("Name", "???")
+  tab.click("Invent")
+  name = syllables(tab).join("")
+  expect syllables(tab).size == 3 and name != "Skelibop"
+  expect tab.value("Name") == name and cast(tab)[0] == name
+}
+
+test "new words go on their own strip" {
+  tab = open_workshop()
+  tab.type("Words for the middle", "tickles Grandpa")
+  tab.click("Flip through")
+  expect tab.texts(css(".strip-middle .story")) == ["tickles Grandpa"]
+  expect tab.is_visible("This terribly fussy hen tickles Grandpa and flip-flops down the stairs.")
+}
