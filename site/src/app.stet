@@ -1,5 +1,7 @@
+import icons { Icon }
 import widgets/tabs
 import widgets/toasts
+import ./studio
 import ./views/flip { FlipThrough }
 import ./views/workshop { Workshop }
 
@@ -14,6 +16,7 @@ view Page() {
   <div class="app">
     <header class="masthead">
       <h1>"The Mixed-Up Creature Book"</h1>
+      if @room != :flip { <UndoButtons/> }
       <tabs.Tabs
         id="rooms"
         aria-label="What to do"
@@ -33,5 +36,16 @@ view Page() {
       </tabs.Panel>
     </main>
     <toasts.ToastList/>
+  </div>
+}
+
+view UndoButtons() {
+  <div class="undo">
+    <button class="ghost" disabled={not studio.can_undo} on.click={studio.undo_step()}>
+      <Icon name={icons.undo_2}/>"Undo"
+    </button>
+    <button class="ghost" disabled={not studio.can_redo} on.click={studio.redo_step()}>
+      <Icon name={icons.redo_2}/>"Redo"
+    </button>
   </div>
 }

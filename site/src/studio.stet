@@ -1,4 +1,6 @@
-// The book that's being worked on, and what follows from it.
+// The book that's being worked on, what follows from it, and every way of changing it.
+import storage
+import extra/undo
 import widgets/toasts
 import ./art/figure { Part }
 import ./art/species { Species }
@@ -8,14 +10,21 @@ import ./rules/layout { Band }
 import ./rules/names { Name }
 import ./rules/seams { Widths }
 
-pub var book = Book.sample()
+// If another tab changes the book, undoing this one's steps would wipe out that work.
+live saved = storage.slot("book", Book.sample(), on.outside_change: forget_history())
+pub live book = @saved.value
+
+var history = undo.History<Book>.new(max_steps: 200)
+pub live can_undo = @history.can_undo()
+pub live can_redo = @history.can_redo()
+
+// The control that's being dragged or typed in. All that it does meanwhile is one step to undo.
+var gesture: Text? = none
 
 var chosen_id = 0
 
 // The character that's on the workbench.
 pub live chosen: Character = @book.find(@chosen_id) else @book.characters[0]
-
-pub fn choose(id: Int) { @chosen_id = id }
 
 // Reading the sketches is slow, so it's done once.
 live sketches = Species.all.map(species => species.sketch())
@@ -31,26 +40,65 @@ pub fn fitted(character: Character, band: Band) -> Part {
   figure.fit(@sketches[Int(character.species)], character.dials, band, @widths)
 }
 
-pub fn adjust(id: Int, change: fn(edit Character)) {
+pub fn new_seed() -> u32 { u32(Random.below(1 << 32)) }
+
+pub fn choose(id: Int) {
+  @chosen_id = id
+  end_gesture()
+}
+
+pub fn change(make_change: fn(edit Book), control: Text? = none) {
+  var changed = copy @book
+  make_change(edit changed)
+  if changed == @book { return }
+  if control is none or control != @gesture { @history.record(@book) }
+  @gesture = control
+  @saved.set(changed)
+}
+
+pub fn end_gesture() { @gesture = none }
+
+pub fn adjust(id: Int, make_change: fn(edit Character), control: Text? = none) {
   var character: Character = copy @book.find(id) else return
-  change(edit character)
-  @book.update(character) catch problem { toasts.show(problem.advice, kind: :error) }
+  make_change(edit character)
+  change(
+    it => it.update(character) catch problem { toasts.show(problem.advice, kind: :error) },
+    control: control,
+  )
 }
 
 pub fn rename(id: Int, name: Name) { adjust(id, it => it.name = name) }
 
-pub fn new_seed() -> u32 { u32(Random.below(1 << 32)) }
-
 pub fn add(species: Species) {
   newcomer = @book.newcomer(species, new_seed())
-  if @book.add(newcomer) { choose(newcomer.id) }
+  change(it => it.add(newcomer))
+  choose(newcomer.id)
 }
 
 // The next character along takes its place on the bench.
 pub fn remove(id: Int) {
   at = @book.characters.find_where(it => it.id == id) else return
-  @book.remove(id)
+  change(it => it.remove(id))
   choose(@book.characters[min(at, @book.characters.size - 1)].id)
 }
 
-pub fn move(from: Int, to: Int) { @book.move(from, to) }
+pub fn undo_step() {
+  var earlier = copy @book
+  if @history.undo(edit earlier) { go_to(earlier) }
+}
+
+pub fn redo_step() {
+  var later = copy @book
+  if @history.redo(edit later) { go_to(later) }
+}
+
+// The character that this changes goes on the bench, so that the change can be seen.
+fn go_to(version: Book) {
+  choose(version.characters.first_where(it => not @book.characters.has(it))?.id else @chosen.id)
+  @saved.set(version)
+}
+
+fn forget_history() {
+  @history.clear()
+  end_gesture()
+}

@@ -30,7 +30,11 @@ pub view Workshop() {
 
 view PartControls(character: Character, band: Band) {
   fn retell(line: Str) {
-    studio.adjust(character.id, it => it.story.line(band) = line.first_chars(max_line_length))
+    studio.adjust(
+      character.id,
+      it => it.story.line(band) = line.first_chars(max_line_length),
+      control: "{band.name} words",
+    )
   }
 
   <section class="part" aria-label="The {band.name}">
@@ -44,6 +48,7 @@ view PartControls(character: Character, band: Band) {
         maxlength={max_line_length}
         value={character.story.line(band)}
         on.input={retell(value)}
+        on.change={studio.end_gesture()}
       />
     </label>
   </section>
@@ -51,7 +56,7 @@ view PartControls(character: Character, band: Band) {
 
 view DialControl(character: Character, dial: Dial) {
   fn turn_to(setting: Setting) {
-    studio.adjust(character.id, it => it.dials.at(dial) = setting)
+    studio.adjust(character.id, it => it.dials.at(dial) = setting, control: dial.name)
   }
 
   <label class="dial">
@@ -63,6 +68,7 @@ view DialControl(character: Character, dial: Dial) {
       max="10"
       value={character.dials.at(dial)}
       on.input={turn_to(value)}
+      on.change={studio.end_gesture()}
     />
     <small><span>{dial.low}</span><span>{dial.high}</span></small>
   </label>
