@@ -19,7 +19,20 @@ html, body { background: var(--table) }
 .syllable { font-weight: bold }
 .story { font-style: italic; fill: #2b2233 }
 
-@media (max-width: 56rem) {
+/* For coloring in, only what's drawn in ink keeps its fill. */
+.outlines .tint { fill: none }
+.outlines .drawing path:not(.inked, .line) { fill: white }
+.outlines :is(.syllable, .title) { fill: white; stroke: #2b2233; stroke-width: 50; stroke-linejoin: round; paint-order: stroke }
+
+@media screen and (max-width: 56rem) {
   .app { padding: 0 1rem 2rem }
   .masthead h1 { font-size: 1.35rem }
+}
+
+@page { size: landscape; margin: 0 }
+
+@media print {
+  html, body { margin: 0; padding: 0; background: none }
+  .app, .app main, .app [role="tabpanel"] { max-width: none; margin: 0; padding: 0 }
+  .screen-only { display: none }
 }

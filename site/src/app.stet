@@ -1,20 +1,29 @@
+import browser
 import icons { Icon }
 import widgets/tabs
 import widgets/toasts
 import ./studio
 import ./views/flip { FlipThrough }
+import ./views/printing { Printing }
 import ./views/workshop { Workshop }
 
 table Room | label: Str {
   flip     | "Flip through"
   workshop | "Make characters"
+  printing | "Print and fold"
 }
 
 var room = Room.flip
 
+// The browser's own Print command gets the sheets too, whichever room is open.
+task show_sheets_for_printing {
+  window.on_beforeprint(_ => @room = :printing)
+  await until false
+}
+
 view Page() {
   <div class="app">
-    <header class="masthead">
+    <header class="masthead screen-only">
       <h1>"The Mixed-Up Creature Book"</h1>
       if @room != :flip { <UndoButtons/> }
       <tabs.Tabs
@@ -32,10 +41,11 @@ view Page() {
         match @room {
           :flip => <FlipThrough/>
           :workshop => <Workshop/>
+          :printing => <Printing/>
         }
       </tabs.Panel>
     </main>
-    <toasts.ToastList/>
+    <toasts.ToastList class="screen-only"/>
   </div>
 }
 

@@ -1,0 +1,77 @@
+// Where the cover is written, and the book is printed.
+import icons { Icon }
+import ../book/book { max_cover_length }
+import ../rules/folding { Printer }
+import ../studio
+import ./sheets { Sheets }
+
+var printer = Printer.one_sided
+var is_in_outline = false
+
+table printer_label(choice: Printer) -> Str {
+  :one_sided  => "One side only"
+  :short_edge => "Both sides, flipped on the short edge"
+  :long_edge  => "Both sides, flipped on the long edge"
+}
+
+pub view Printing() {
+  live sides = folding.print_order(studio.book.characters.size, @printer)
+  live sheet_count = @sides.count(side => not side.is_back)
+
+  <div class="printing">
+    <div class="settings screen-only">
+      <CoverFields/>
+      <fieldset>
+        <legend>"Your printer prints on"</legend>
+        for choice in Printer.all key choice {
+          <label>
+            <input
+              type="radio"
+              name="printer"
+              checked={@printer == choice}
+              on.change={@printer = choice}
+            />
+            {printer_label(choice)}
+          </label>
+        }
+      </fieldset>
+      <label>
+        <input type="checkbox" checked={edit @is_in_outline}/>"Outlines only, for coloring in"
+      </label>
+      <button class="primary" on.click={Window.print()}>
+        <Icon name={icons.printer}/>"Print {@sheet_count} sheets"
+      </button>
+    </div>
+    <div class="preview">
+      <Sheets sides={@sides} printer={@printer} is_in_outline={@is_in_outline}/>
+    </div>
+  </div>
+}
+
+view CoverFields() {
+  <label>
+    "Title"
+    <input
+      maxlength={max_cover_length}
+      value={studio.book.title}
+      on.input={studio.change(
+        it => it.title = value.first_chars(max_cover_length),
+        control: "title",
+      )}
+      on.change={studio.end_gesture()}
+    />
+  </label>
+  <label>
+    "Dedication"
+    <input
+      maxlength={max_cover_length}
+      placeholder="For Rosie, with love from Gran"
+      value={studio.book.dedication}
+      on.input={studio.change(
+        it => it.dedication = value.first_chars(max_cover_length),
+        control: "dedication",
+      )}
+      on.change={studio.end_gesture()}
+    />
+  </label>
+}
