@@ -111,3 +111,15 @@ test "the sheets can be switched to outlines" {
   tab.click("Outlines only, for coloring in")
   expect tab.count(css(".sheets.outlines")) == 1
 }
+
+test "the instructions are for the printer that's chosen" {
+  tab = open_printing()
+  steps = css(".steps p")
+  expect tab.texts(steps)[0] == "Print 8 sheets of A4 or Letter, in landscape, on one side only."
+  expect tab.texts(steps)[1].starts_with("Fold each sheet")
+    and tab.texts(steps)[2].contains("1 on top")
+  tab.click("Both sides, flipped on the long edge")
+  expect tab.texts(steps)[0].starts_with("Print 4 sheets")
+    and tab.texts(steps)[0].contains("long edge")
+  expect tab.texts(steps)[1].contains("backs facing up and sheet 1 at the bottom")
+}

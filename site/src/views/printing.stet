@@ -3,6 +3,7 @@ import icons { Icon }
 import ../book/book { max_cover_length }
 import ../rules/folding { Printer }
 import ../studio
+import ./instructions { Instructions }
 import ./sheets { Sheets }
 
 var printer = Printer.one_sided
@@ -43,6 +44,10 @@ pub view Printing() {
       </button>
     </div>
     <div class="preview">
+      <Instructions printer={@printer} sheet_count={@sheet_count}/>
+      <p class="screen-only muted">
+        "Names and pictures don’t match on the flat sheets. They find each other when the book is folded."
+      </p>
       <Sheets sides={@sides} printer={@printer} is_in_outline={@is_in_outline}/>
     </div>
   </div>
