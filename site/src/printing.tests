@@ -55,7 +55,7 @@ test "on both sides, the sheets nest, and an odd number of characters leaves no 
   expect printed(tab) == [
     "Sheet 1, front: There are 343 creatures | The Mixed-Up",
     "Sheet 1, back: Ske-li-bop | bee/bee/bee",
-    "Sheet 2, front: Bum-ble-wig | skeleton/skeleton/skeleton",
+    "Sheet 2, front: Buz-zy-wig | skeleton/skeleton/skeleton",
     "Sheet 2, back: Bub-ble-glug | octopus/octopus/octopus",
     "Sheet 3, front: Squi-shy-pod | diver/diver/diver",
     "Sheet 3, back: Cluck-le-doo | witch/witch/witch",

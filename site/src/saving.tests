@@ -9,7 +9,7 @@ test "the book is still there after a reload" {
   add(tab, "bee")
   tab.reload()
   tab.click("Make characters")
-  expect cast(tab)[6] == "Bumblewig" and tab.value("Feet") == "9"
+  expect cast(tab)[6] == "Buzzywig" and tab.value("Feet") == "9"
 }
 
 test "a saved book that can't be read gives way to the sample" {

@@ -5,7 +5,7 @@ import ../rules/shape { Paint }
 pub table Coat | label: Str  | main: Literal | dark: Literal | light: Literal | tint: Literal {
   tomato       | "Tomato"    | "#e8604c"     | "#b23f33"     | "#ffc3ad"      | "#ffe6dc"
   marmalade    | "Marmalade" | "#f59b3a"     | "#c76a22"     | "#ffe0ae"      | "#fff0d6"
-  custard      | "Custard"   | "#f9d04b"     | "#d9a224"     | "#fff1b8"      | "#fff8dc"
+  custard      | "Custard"   | "#f9d04b"     | "#c48a12"     | "#fff1b8"      | "#fff8dc"
   pea          | "Pea"       | "#83bf54"     | "#4f8f43"     | "#dff0a8"      | "#ecf7dc"
   lagoon       | "Lagoon"    | "#35b0a4"     | "#1f7f7c"     | "#b5ebdc"      | "#dcf5f0"
   puddle       | "Puddle"    | "#6fabe3"     | "#4377b8"     | "#cfe7fb"      | "#e2f0fd"

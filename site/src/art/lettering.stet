@@ -6,6 +6,7 @@ pub data Block { lines: List<Text>, font_size: Int }
 // Uses one line if that fits at the `largest` size. Otherwise it uses two, as large as they can be.
 pub fn set(text: Str, width: Int, largest: Int) -> Block {
   words = text.words().list()
+  if words.is_empty() { return Block { lines: [], font_size: largest } }
   var lines = [words.join(" ")].list()
   if widest(lines) * largest > width * 100 {
     for at in 1..words.size {
@@ -14,7 +15,7 @@ pub fn set(text: Str, width: Int, largest: Int) -> Block {
     }
   }
 
-  Block { font_size: min(largest, width * 100 / max(1, widest(lines))), lines }
+  Block { font_size: min(largest, width * 100 / widest(lines)), lines }
 }
 
 fn widest(lines: [Text]) -> Int {
@@ -35,4 +36,4 @@ table letter_width(letter: Char) -> Int {
 
 expect set("a  hen", 1000, 100) == Block { lines: ["a hen"], font_size: 100 }
 expect set("hop on one shoe", 300, 100) == Block { lines: ["hop on", "one shoe"], font_size: 62 }
-expect set("", 300, 100) == Block { lines: [""], font_size: 100 }
+expect set("", 300, 100) == Block { lines: [], font_size: 100 }

@@ -22,12 +22,12 @@ pub table Species | label: Str  | coat: Coat | given_name: Str {
   robot           | "Robot"     | :puddle    | "Bleepotron"
   frog            | "Frog"      | :pea       | "Ribbiton"
   witch           | "Witch"     | :plum      | "Hexabel"
-  tiger           | "Tiger"     | :marmalade | "Growlypuss"
+  tiger           | "Tiger"     | :marmalade | "Growlypaws"
   octopus         | "Octopus"   | :bubblegum | "Squishypod"
   dragon          | "Dragon"    | :tomato    | "Scorchimus"
   ballerina       | "Ballerina" | :bubblegum | "Twirlina"
   pirate          | "Pirate"    | :tomato    | "Yohobeard"
-  bee             | "Bee"       | :custard   | "Bumblewig"
+  bee             | "Bee"       | :custard   | "Buzzywig"
 }
 
 pub Species is Json

@@ -3,8 +3,8 @@ fn names_in(book: Book) -> List<Text> { book.characters.map(it => it.name.spelle
 test "every kind has a name in three syllables" {
   given = Species.all.map(kind => Character(0, kind).name)
   expect given.map(it => "{it.head}-{it.middle}-{it.legs}").join(" ")
-    == "Ske-li-bop Bub-ble-glug Cluck-le-doo Blee-po-tron Rib-bi-ton He-xa-bel Grow-ly-puss"
-      + " Squi-shy-pod Scor-chi-mus Twir-li-na Yo-ho-beard Bum-ble-wig"
+    == "Ske-li-bop Bub-ble-glug Cluck-le-doo Blee-po-tron Rib-bi-ton He-xa-bel Grow-ly-paws"
+      + " Squi-shy-pod Scor-chi-mus Twir-li-na Yo-ho-beard Buz-zy-wig"
 }
 
 test "newcomers are taken until the book is full" (kinds: [Species; 7], seed: u32) {

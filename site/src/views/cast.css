@@ -2,7 +2,7 @@
 
 /* The sortable list's rows lose their frames, and their handles sit on the pictures' corners. */
 .cast :global(li) { position: relative; gap: 0; padding: 0; border: 0; background: none; box-shadow: none }
-.cast :global([aria-label^="Move "]) { position: absolute; top: 0; left: 0; width: 1.5rem; min-width: 0; padding: 0.2rem; color: #2b223399 }
+.cast :global([aria-label^="Move "]) { position: absolute; top: 0; left: 0; width: 24px; height: 28px; min-width: 0; min-height: 0; padding: 5px 8px 5px 4px; color: #2b223399 }
 
 .tile { display: grid; gap: 0.25rem; align-content: start; padding: 0; border-radius: 0.6rem; text-align: center; cursor: pointer }
 .tile svg { display: block; width: 100%; height: auto; border-radius: 0.6rem; box-shadow: 0 1px 3px #3b1d0a40 }

@@ -85,7 +85,7 @@
 
 .beside { display: grid; gap: 1rem }
 .caption { display: grid; gap: 0.4rem }
-.count { color: var(--muted-foreground) }
+.count { margin: 0; color: var(--muted-foreground) }
 .caption h2 { margin: 0; font: bold 2.9rem/1.2 var(--font-book); overflow-wrap: anywhere }
 
 .caption span {

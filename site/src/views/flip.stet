@@ -51,9 +51,7 @@ pub view FlipThrough() {
       <div class="open-book">
         for band in Band.all key band { <Strip band={band}/> }
       </div>
-      <p class="hint">
-        "Press a strip to turn it. Every head fits every middle, and all the legs."
-      </p>
+      <p class="hint">"Press a strip to turn it. Every head fits every body."</p>
     </div>
     <div class="beside">
       <Caption/>
