@@ -60,6 +60,11 @@ pub fn print_order(characters: Size, printer: Printer) -> List<Side> {
   claim every at in 0..pages.size { seen(result, printer, at).page == pages[at] }
   claim every at in 0..pages.size { seen(result, printer, at).is_right_hand == (at % 2 == 0) }
 
+  // The scissors go through every leaf but the first and the last.
+  claim every at in 0..pages.size {
+    seen(result, printer, at).is_cut == (at / 2 != 0 and at / 2 != (pages.size - 1) / 2)
+  }
+
   halves = halves_of(reading_order(characters))
   List.filled_by(halves.size / 2, i => match printer {
     :one_sided => stacked_side(halves, i)

@@ -64,6 +64,13 @@ pub fn tuck(piece: Piece, band: Band) -> Tucked {
   claim result.shapes.size == drawn.size
   claim every i in 0..drawn.size { result.shapes[i].points.size == drawn[i].points.size }
 
+  // It's the same drawing, turned and scaled about its joint, and it's as large as that pose
+  // allows.
+  spec start = room_in(band).nearest_to(piece.joint)
+  claim result.shapes == placed(piece.swung(result.swing), start, result.size)
+  claim result.size == 100
+    or not fits(piece.swung(result.swing), start, room_in(band), result.size + 1)
+
   room = room_in(band)
   joint = room.nearest_to(piece.joint)
   swing = best_swing(piece, joint, room)
