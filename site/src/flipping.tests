@@ -86,3 +86,20 @@ test "every part that's drawn meets each cut at the same two points, after dials
       and touching(tab, "legs", 6700) == [-1050, 1050]
   }
 }
+
+test "no arm, leg or prop that's drawn leaves its strip" {
+  set_time_limit(120s)
+  tab = open_workshop()
+  for dial in ["Headgear", "Arms", "Props", "Kick", "Feet"] { tab.type(dial, "10") }
+  tab.click("Flip through")
+  tab.click("Skelibop’s head")
+  tab.click("Match the head")
+  wait(1s)
+  for band in ["head", "middle", "legs"] {
+    strip = tab.bounding_box(css(".strip-{band} .right-page rect.tint"))
+    for box in tab.bounding_boxes(css(".strip-{band} .right-page .piece path")) {
+      expect strip.y < box.y and box.y + box.height < strip.y + strip.height
+      expect strip.x < box.x and box.x + box.width < strip.x + strip.width
+    }
+  }
+}

@@ -1,5 +1,5 @@
 import test_tabs { BrowserTab, css, open_tab }
-import ./helpers { add, open_workshop }
+import ./helpers { add, open_workshop, points_of }
 
 with test_tabs
 
@@ -122,4 +122,25 @@ test "the instructions are for the printer that's chosen" {
   expect tab.texts(steps)[0].starts_with("Print 4 sheets")
     and tab.texts(steps)[0].contains("long edge")
   expect tab.texts(steps)[1].contains("backs facing up and sheet 1 at the bottom")
+}
+
+test "every printed picture has a head, a middle and legs, which meet at the same joins" {
+  set_time_limit(120s)
+  tab = open_printing()
+  neck = (500, 3600)
+  waist = (1025, 6700)
+  for sheet in 2..=7 {
+    [head, middle, legs] = ["1", "2", "3"].map(n => {
+      points_of(tab, "[aria-label='Sheet {sheet}'] .picture-strip:nth-child({n}) .right-side")
+    }) else panic("there are three strips")
+
+    expect head.last() == neck and middle.first() == neck
+    expect middle.last() == waist and legs.first() == waist
+  }
+}
+
+test "the browser's own Print command brings out the sheets" {
+  tab = open_tab("/")
+  tab.fire_event(css("body"), "beforeprint")
+  expect tab.count(css(".sheet")) == 8
 }
