@@ -1,11 +1,42 @@
 .cast { display: flex; align-items: start; gap: 0.6rem; margin-bottom: 1rem }
 
 /* The sortable list's rows lose their frames, and their handles sit on the pictures' corners. */
-.cast :global(li) { position: relative; gap: 0; padding: 0; border: 0; background: none; box-shadow: none }
-.cast :global([aria-label^="Move "]) { position: absolute; top: 0; left: 0; width: 24px; height: 28px; min-width: 0; min-height: 0; padding: 5px 8px 5px 4px; color: #2b223399 }
+.cast :global(li) {
+  position: relative;
+  gap: 0;
+  padding: 0;
+  border: 0;
+  background: none;
+  box-shadow: none;
+}
+.cast :global([aria-label^="Move "]) {
+  position: absolute;
+  top: 0;
+  left: 0;
+  width: 24px;
+  height: 28px;
+  min-width: 0;
+  min-height: 0;
+  padding: 5px 8px 5px 4px;
+  color: #2b223399;
+}
 
-.tile { display: grid; gap: 0.25rem; align-content: start; padding: 0; border-radius: 0.6rem; text-align: center; cursor: pointer }
-.tile svg { display: block; width: 100%; height: auto; border-radius: 0.6rem; box-shadow: 0 1px 3px #3b1d0a40 }
+.tile {
+  display: grid;
+  gap: 0.25rem;
+  align-content: start;
+  padding: 0;
+  border-radius: 0.6rem;
+  text-align: center;
+  cursor: pointer;
+}
+.tile svg {
+  display: block;
+  width: 100%;
+  height: auto;
+  border-radius: 0.6rem;
+  box-shadow: 0 1px 3px #3b1d0a40;
+}
 .tile span { overflow: hidden; text-overflow: ellipsis }
 .tile[aria-pressed="true"] svg { box-shadow: 0 0 0 3px var(--primary) }
 .tile[aria-pressed="true"] span { font-weight: bold }

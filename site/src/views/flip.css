@@ -74,7 +74,12 @@
 }
 
 .leaf.backward { animation-direction: reverse }
-.leaf .paper { position: absolute; inset: 0; backface-visibility: hidden; box-shadow: 0 0 1rem #3b1d0a50 }
+.leaf .paper {
+  position: absolute;
+  inset: 0;
+  backface-visibility: hidden;
+  box-shadow: 0 0 1rem #3b1d0a50;
+}
 .leaf .paper:last-child { transform: rotateY(180deg) }
 
 @keyframes turn { to { transform: rotateY(-180deg) } }
@@ -98,8 +103,18 @@
 .sentence { min-height: 4.2em; margin-top: 0.5rem; font: italic 1.25rem/1.4 var(--font-heading) }
 
 .choices { display: grid; grid-template-columns: repeat(6, 1fr); gap: 0.3rem }
-.choices h3 { grid-column: 1 / -1; font: 600 0.9rem var(--font-sans); color: var(--muted-foreground) }
-.choices button { display: block; padding: 0; border-radius: 0.5rem; overflow: hidden; cursor: pointer }
+.choices h3 {
+  grid-column: 1 / -1;
+  font: 600 0.9rem var(--font-sans);
+  color: var(--muted-foreground);
+}
+.choices button {
+  display: block;
+  padding: 0;
+  border-radius: 0.5rem;
+  overflow: hidden;
+  cursor: pointer;
+}
 .choices button[aria-pressed="true"] { box-shadow: 0 0 0 3px var(--primary) }
 .choices svg { display: block; width: 100%; height: auto }
 

@@ -33,13 +33,15 @@ fn how_to_fold(printer: Printer) -> Text {
 
 fn how_to_staple(printer: Printer) -> Text {
   if printer == :one_sided {
-    "Stack them in order, with sheet 1 on top, numbers up and folds on the right. Staple on the cover’s three marks."
+    "Stack them in order, with sheet 1 on top, numbers up and folds on the right."
+      + " Staple on the cover’s three marks."
   } else {
     "Keep the book closed, and staple through it on the cover’s three marks."
   }
 }
 
-const how_to_cut = "Bend both covers out of the way. Cut the other pages along the dashed lines, and stop at the bars."
+const how_to_cut = "Bend both covers out of the way."
+  + " Cut the other pages along the dashed lines, and stop at the bars."
 
 view Step(title: Str, words: Str, children: view()) {
   <li>

@@ -1,6 +1,20 @@
 @media screen {
-  .printing { display: grid; grid-template-columns: 21rem minmax(0, 1fr); gap: 2rem; align-items: start }
-  .settings { position: sticky; top: 1rem; display: grid; gap: 1.1rem; padding: 1.2rem; border-radius: var(--radius); background: var(--card); box-shadow: 0 1px 3px #3b1d0a30 }
+  .printing {
+    display: grid;
+    grid-template-columns: 21rem minmax(0, 1fr);
+    gap: 2rem;
+    align-items: start;
+  }
+  .settings {
+    position: sticky;
+    top: 1rem;
+    display: grid;
+    gap: 1.1rem;
+    padding: 1.2rem;
+    border-radius: var(--radius);
+    background: var(--card);
+    box-shadow: 0 1px 3px #3b1d0a30;
+  }
   .settings > button { min-height: 2.8rem; font-size: 1.1rem }
   .preview { display: grid; gap: 1.5rem }
 }

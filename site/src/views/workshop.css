@@ -30,7 +30,9 @@
 .coats { display: grid; grid-template-columns: repeat(5, 2.4rem); gap: 0.5rem 0.7rem }
 .coats h3 { grid-column: 1 / -1; margin: 0; font: 600 1rem var(--font-sans) }
 .coats button { height: 2.4rem; border-radius: 50%; cursor: pointer }
-.coats button[aria-pressed="true"] { box-shadow: 0 0 0 3px var(--table), 0 0 0 5px var(--foreground) }
+.coats button[aria-pressed="true"] {
+  box-shadow: 0 0 0 3px var(--table), 0 0 0 5px var(--foreground);
+}
 
 @media (max-width: 70rem) {
   .workshop {

@@ -18,7 +18,8 @@ fn head() -> PartSketch {
 
   PartSketch {
     side: follow(
-      "M 0 -238 C 70 -238 112 -198 112 -148 C 112 -116 96 -98 74 -92 L 72 -62 Q 70 -38 42 -36 Q 32 -34 32 -20 L 32 0"
+      "M 0 -238 C 70 -238 112 -198 112 -148 C 112 -116 96 -98 74 -92"
+        + " L 72 -62 Q 70 -38 42 -36 Q 32 -34 32 -20 L 32 0"
     ),
     paint: :white,
     markings: [
@@ -71,7 +72,8 @@ fn middle() -> PartSketch {
 fn legs() -> PartSketch {
   pelvis = solid(
     :white,
-    "M 0 30 C 20 30 30 10 54 14 C 84 22 62 66 30 72 Q 14 92 0 80 Q -14 92 -30 72 C -62 66 -84 22 -54 14 C -30 10 -20 30 0 30",
+    "M 0 30 C 20 30 30 10 54 14 C 84 22 62 66 30 72 Q 14 92 0 80 Q -14 92 -30 72"
+      + " C -62 66 -84 22 -54 14 C -30 10 -20 30 0 30",
   )
   bones = bone(0, 0, 22, 92) + bone(22, 108, 10, 180)
   PartSketch {
