@@ -1,9 +1,39 @@
 // Ways to read the page back, which its tests share.
-import test_tabs { BrowserTab, css, open_tab }
+import json
+import random
+import test_tabs { BrowserTab, css, open_blank_tab, open_tab }
+import ./art/species { Species }
+import ./book/book { Book }
 
 pub fn open_workshop() -> BrowserTab {
   tab = open_tab("/")
   tab.click("Make characters")
+  tab
+}
+
+// A book of different kinds, shuffled and with every dial spun. Each size gives another.
+pub fn odd_book(size: Int) -> Book {
+  var book = Book.sample(), rng = random.new(u64(size))
+  for kind in Species.all {
+    if not book.characters.any(it => it.species == kind) { book.add(book.newcomer(kind, 0)) }
+  }
+
+  for i in 0..book.characters.size {
+    var character = copy book.characters[i]
+    character.surprise(u32(rng.below(1_000_000)))
+    book.update(character)
+    book.move(i, rng.below(i + 1))
+  }
+
+  while book.characters.size > size { book.remove(book.characters[0].id) }
+  book
+}
+
+pub fn open_with(book: Book, room: Str) -> BrowserTab {
+  tab = open_blank_tab()
+  tab.store(:local, "book", json.encode(book))
+  tab.visit("/")
+  tab.click(room)
   tab
 }
 

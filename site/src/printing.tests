@@ -124,6 +124,28 @@ test "the instructions are for the printer that's chosen" {
   expect tab.texts(steps)[1].contains("backs facing up and sheet 1 at the bottom")
 }
 
+// bindery.tests acts on the phrases that decide the order, and this keeps the rest from drifting.
+test "the instructions, word for word" {
+  tab = open_printing()
+  to_cut = "Bend both covers out of the way."
+    + " Cut the other pages along the dashed lines, and stop at the bars."
+  expect tab.texts(css(".steps p"))[1..] == [
+    "Fold each sheet in half by itself, with its right half behind its left, so the printing is outside.",
+    "Stack them in order, with sheet 1 on top, numbers up and folds on the right."
+      + " Staple on the cover’s three marks.",
+    to_cut,
+  ]
+
+  tab.click("Both sides, flipped on the short edge")
+  expect tab.texts(css(".steps p")) == [
+    "Print 4 sheets of A4 or Letter, in landscape, on both sides, with “flip on short edge”.",
+    "Pile the sheets in order and upright, with their backs facing up and sheet 1 at the bottom."
+      + " Fold the pile’s left half over its right.",
+    "Keep the book closed, and staple through it on the cover’s three marks.",
+    to_cut,
+  ]
+}
+
 test "every printed picture has a head, a middle and legs, which meet at the same joins" {
   set_time_limit(120s)
   tab = open_printing()
