@@ -1,9 +1,9 @@
 // The book that comes of printing the sheets, and doing what the instructions say.
 import test_tabs
-import ./bindery { make_book, printers }
+import ./bindery { Leaf, make_book, printers }
 import ./book/character { Character }
 import ./helpers { odd_book, open_with }
-import ./paper { Ink }
+import ./paper { Area, Ink, Paper, areas, is_same }
 
 with test_tabs
 
@@ -43,5 +43,66 @@ test "for any book and printer, the instructions give each character once, in or
     expect pages[0].starts_with("The Mixed-Up Creature Book")
     expect pages[1..pages.size - 1] == inside
     expect pages[pages.size - 1].starts_with("There are {size.pow(3).with_commas()} creatures")
+  }
+}
+
+// A page is 200 mm tall, and is cut 72 and 134 mm from its top.
+const strip_edges = [-100.0, -28.0, 34.0, 100.0]
+const cuts = [-28.0, 34.0]
+
+// The shortest and longest books, and one with no spare pages. Between them they have every kind.
+const samples = [(2, Paper.letter), (7, Paper.letter), (12, Paper.a4)]
+
+fn expect_cut_lines(leaf: Leaf, stop: F64) {
+  (lines, bars) = (areas(leaf.up, :cut_line), areas(leaf.up, :bar))
+  expect lines.size == 2 and bars.size == 2 and areas(leaf.down, :cut_line) == []
+  for i, y in cuts {
+    expect is_same(lines[i].top, y) and is_same(lines[i].bottom, y)
+    expect is_same(lines[i].left, stop) and is_same(lines[i].right, stop + 124.0)
+    expect is_same(bars[i].left, stop) and bars[i].top < y < bars[i].bottom
+  }
+}
+
+// The scissors go between the strips, and all that's drawn or written on a strip turns with it.
+fn expect_spared(page: [Ink], stop: F64) {
+  for i, strip in page.filter(ink => ink.mark is :picture(_) | :words) {
+    expect is_same(strip.area.top, strip_edges[i])
+      and is_same(strip.area.bottom, strip_edges[i + 1])
+  }
+
+  for ink in page.filter(ink => ink.mark is :piece | :lettering(_)) {
+    expect cuts.all(y => ink.area.bottom < y - 1.0 or ink.area.top > y + 1.0)
+    expect stop < ink.area.left and ink.area.right < stop + 124.0
+    expect -100.0 < ink.area.top and ink.area.bottom < 100.0
+  }
+}
+
+test "every inside leaf is cut between its strips, and the staples go where nothing has to turn" {
+  set_time_limit(120s)
+  (size, paper_size) = samples[each(0..3)]
+  tab = open_with(odd_book(size), "Print and fold")
+  for printer in printers {
+    leaves = make_book(tab, printer, paper_size)
+    last = leaves.size - 1
+    stop = areas(leaves[1].up, :bar)[0].left
+    for i, leaf in leaves {
+      if i == 0 or i == last {
+        expect (leaf.up + leaf.down).all(ink => ink.mark is not :cut_line | :bar)
+      } else {
+        expect_cut_lines(leaf, stop)
+      }
+
+      if i != 0 { expect_spared(leaf.up, stop) }
+      if i != last { expect_spared(leaf.down, stop) }
+    }
+
+    // They're clear of the paper's edge and of the cuts, and there's one beside each strip.
+    staples = areas(leaves[0].up, :staple)
+    expect staples.size == 3
+    expect leaves.sum(leaf => areas(leaf.up + leaf.down, :staple).size) == 3
+    for i, staple in staples {
+      expect 4.0 < staple.left and staple.right < stop - 4.0
+      expect strip_edges[i] < staple.top and staple.bottom < strip_edges[i + 1]
+    }
   }
 }

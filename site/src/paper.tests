@@ -17,9 +17,26 @@ pub fn Area.mirrored(self) -> Area { Area { ..self, left: -@right, right: -@left
 pub fn Area.spun(self) -> Area { Area { ..@mirrored(), top: -@bottom, bottom: -@top } }
 pub fn Area.moved_right(self, by: F64) -> Area { Area { ..self, left: @left + by, right: @right + by } }
 
-pub type Mark = picture(Species) | lettering(Text) | sheet_label(Text)
+pub type Mark =
+  // The background of one strip.
+  | picture(Species)
+  | words
+  // An arm, a prop, a hat or the like.
+  | piece
+  | lettering(Text)
+  | sheet_label(Text)
+  | cut_line
+  | bar
+  | staple
 
 pub data Ink { mark: Mark, area: Area }
+
+pub fn areas(face: [Ink], mark: Mark) -> List<Area> {
+  face.filter(ink => ink.mark == mark).map(ink => ink.area)
+}
+
+// A twentieth of a millimeter allows for the browser's rounding.
+pub fn is_same(a: F64, b: F64) -> Bool { a.is_near(b, 0.05) }
 
 // What's on each side that goes to the printer, in order.
 pub fn print(tab: BrowserTab, paper: Paper) -> List<List<Ink>> {
@@ -43,6 +60,11 @@ fn marks_on(tab: BrowserTab) -> List<(Mark, BoundingBox)> {
   })
 
   pictures
+    + all_of(tab, ".words-strip > rect", :words)
+    + all_of(tab, ".piece:has(path)", :piece)
+    + all_of(tab, ".cut", :cut_line)
+    + all_of(tab, ".bar", :bar)
+    + all_of(tab, ".staple", :staple)
     + written(tab, ".sheet g > text:not(.sheet-label)", text => :lettering(text))
     + written(tab, ".sheet-label", text => :sheet_label(text))
 }

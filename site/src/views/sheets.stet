@@ -47,7 +47,7 @@ view MarkedPage(half: Half, label: Str) {
 view CutMarks() {
   for cut in Cut.all key cut {
     <path class="mark cut" d="M{page_width},{cut.y} H{spine_margin}"/>
-    <path class="mark" d="M{spine_margin},{cut.y - 130} v260"/>
+    <path class="mark bar" d="M{spine_margin},{cut.y - 130} v260"/>
   }
 }
 
