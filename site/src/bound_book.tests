@@ -1,8 +1,9 @@
 // The book that comes of printing the sheets, and doing what the instructions say.
-import test_tabs
+import test_tabs { BrowserTab, css }
+import ./art/species { Species }
 import ./bindery { Leaf, make_book, printers }
 import ./book/character { Character }
-import ./helpers { odd_book, open_with }
+import ./helpers { odd_book, open_with, points_of }
 import ./paper { Area, Ink, Paper, areas, is_same }
 
 with test_tabs
@@ -103,6 +104,64 @@ test "every inside leaf is cut between its strips, and the staples go where noth
     for i, staple in staples {
       expect 4.0 < staple.left and staple.right < stop - 4.0
       expect strip_edges[i] < staple.top and staple.bottom < strip_edges[i + 1]
+    }
+  }
+}
+
+// Where a side of an outline touches a cut, as x and y. Its path gives its shape, in fiftieths of a
+// millimeter, and `area` is where that came out.
+fn touches(path: [(Int, Int)], area: Area) -> List<(F64, F64)> {
+  (xs, ys) = (path.map(it => it.0).sorted(), path.map(it => it.1).sorted())
+  expect is_same(area.right - area.left, F64(xs[path.size - 1] - xs[0]) / 50.0)
+  expect is_same(area.bottom - area.top, F64(ys[path.size - 1] - ys[0]) / 50.0)
+  path
+    .map(((x, y)) => (area.left + F64(x - xs[0]) / 50.0, area.top + F64(y - ys[0]) / 50.0))
+    .filter(((_, y)) => cuts.any(cut => is_same(y, cut)))
+}
+
+fn paths_of(tab: BrowserTab, kind: Species) -> List<List<(Int, Int)>> {
+  [1, 2, 3].flat_map(strip => ["left", "right"].map(side => {
+    points_of(tab, "[class*=-half] > [data-species={kind.name}]:nth-child({strip}) .{side}-side")
+  }))
+}
+
+fn expect_same_spots(found: [(F64, F64)], wanted: [(F64, F64)]) {
+  expect found.size == wanted.size
+  for i, (x, y) in found { expect is_same(x, wanted[i].0) and is_same(y, wanted[i].1) }
+}
+
+test "through the whole book, every part meets each cut at the same two points" {
+  set_time_limit(120s)
+  (size, paper_size) = samples[each(0..3)]
+  book = odd_book(size)
+  tab = open_with(book, "Make characters")
+  [neck, waist] = tab.texts(css(".measure"))
+      .map(text => text.cut(' ').0.to_float() else panic("a bad width"))
+    else panic("there are two cuts")
+
+  tab.click("Print and fold")
+  for printer in printers {
+    leaves = make_book(tab, printer, paper_size)
+
+    // The creatures stand 60 mm beyond the end of the cuts.
+    center = areas(leaves[1].up, :bar)[0].left + 60.0
+    neck_left = (center - neck / 2.0, cuts[0])
+    neck_right = (center + neck / 2.0, cuts[0])
+    waist_left = (center - waist / 2.0, cuts[1])
+    waist_right = (center + waist / 2.0, cuts[1])
+    for who, character in book.characters {
+      (paths, sides) = (paths_of(tab, character.species), areas(leaves[who + 1].up, :side))
+      expect sides.size == 6
+      found = List.filled_by(6, i => touches(paths[i], sides[i]))
+      expect_same_spots(found[0] + found[1], [neck_left, neck_right])
+      expect_same_spots(found[2] + found[3], [neck_left, waist_left, neck_right, waist_right])
+      expect_same_spots(found[4] + found[5], [waist_left, waist_right])
+    }
+
+    if size % 2 == 0 {
+      dots = areas(leaves[size + 1].up, :dot)
+        .map(dot => ((dot.left + dot.right) / 2.0, (dot.top + dot.bottom) / 2.0))
+      expect_same_spots(dots, [neck_left, neck_right, waist_left, waist_right])
     }
   }
 }

@@ -23,6 +23,10 @@ pub type Mark =
   | words
   // An arm, a prop, a hat or the like.
   | piece
+  // The left or right side of a part's outline.
+  | side
+  // A dot for drawing your own creature through.
+  | dot
   | lettering(Text)
   | sheet_label(Text)
   | cut_line
@@ -62,6 +66,8 @@ fn marks_on(tab: BrowserTab) -> List<(Mark, BoundingBox)> {
   pictures
     + all_of(tab, ".words-strip > rect", :words)
     + all_of(tab, ".piece:has(path)", :piece)
+    + all_of(tab, ".left-side, .right-side", :side)
+    + all_of(tab, ".join", :dot)
     + all_of(tab, ".cut", :cut_line)
     + all_of(tab, ".bar", :bar)
     + all_of(tab, ".staple", :staple)
