@@ -17,7 +17,7 @@ pub view Sheets(sides: [Side], printer: Printer, is_in_outline: Bool) {
             <g class="right-half" transform="translate({page_width} 0)">
               <MarkedPage half={side.right} label={label}/>
             </g>
-            <path class="mark" d="M{page_width},0 v500 M{page_width},{page_height} v-500"/>
+            <path class="mark fold" d="M{page_width},0 v500 M{page_width},{page_height} v-500"/>
           </g>
         </svg>
         <figcaption>{label}</figcaption>
