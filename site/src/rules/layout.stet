@@ -15,7 +15,11 @@ pub fn Point.near(x: F64, y: F64) -> Point {
   }
 }
 
-pub fn Point.mirrored(self) -> Point { Point { x: -@x, y: @y } }
+pub fn Point.mirrored(self) -> Point {
+  claim result.x + @x == 0 and result.y == @y
+
+  Point { x: -@x, y: @y }
+}
 
 // The scissors go straight across the page in two places.
 pub table Cut | y: Length {
