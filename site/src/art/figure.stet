@@ -20,6 +20,14 @@ pub fn fit(sketch: Sketch, dials: Dials, band: Band, common: Widths) -> Part {
   claim result.outline.band == band and result.outline.widths == common
   claim every piece in result.pieces { piece.band == band }
 
+  // Every marking and every attachment is kept, with all of its shapes.
+  spec attachments = sketch.part(band).attachments
+  claim result.markings.size == sketch.part(band).markings.size
+  claim result.pieces.size == attachments.size
+  claim every i, attachment in attachments {
+    result.pieces[i].shapes.size == attachment.shapes.size + attachment.end_shapes.size
+  }
+
   drawn = sketch.part(band)
   own = own_widths(sketch, dials)
   unbent = drawn.side.map(point => exaggerated(point, band, dials))

@@ -36,7 +36,7 @@ pub data Attachment {
   // A hand with its prop, or a foot, has a size of its own. It's measured from `end`.
   end: Point = Point { x: 0, y: 0 },
   end_shapes: List<Shape> = [],
-}
+} where role == :arm or role == :leg or end_shapes.is_empty(), "Only an arm or a leg has an end."
 
 pub fn eye(x: F64, y: F64, shapes: [Shape]) -> Attachment {
   Attachment { name: "eye", role: :eye, joint: at(x, y), shapes, is_in_front: true }

@@ -1,6 +1,6 @@
 // Keeps arms, props, hats and tails away from the scissors. A piece that would cross a cut or leave
 // the page is swung out of the way, and shrunk toward its joint.
-import ./layout { Band, Length, Point }
+import ./layout { Band, Length, Point, page_height, per_millimeter }
 import ./shape { Shape, pen_width }
 
 // Pieces stay 2 mm from a cut, for the width of the pen and a wobble of the scissors.
@@ -45,12 +45,18 @@ pub type Tucked {
   claim every shape in @shapes {
     every point in shape.points { -half_width <= point.x <= half_width }
   }
+  // It has all of its shapes, and all of its prop's.
+  claim @shapes.size == @wish.shapes.size + @wish.prop.size
 
 pub fn Tucked.was_changed(self) -> Bool { @size < 100 or @swing != @wish.swing }
 
 // A prop is drawn in front of the body, even though its arm comes out from behind.
 pub fn Tucked.behind_body(self) -> [Shape] { @shapes[..@count_behind()] }
 pub fn Tucked.before_body(self) -> [Shape] { @shapes[@count_behind()..] }
+
+pub proof fn each_shape_is_drawn_once(piece: Tucked) {
+  claim piece.behind_body() + piece.before_body() == piece.shapes
+}
 
 fn Tucked.count_behind(self) -> Int {
   if @wish.is_in_front { 0 } else { @wish.shapes.size }
@@ -63,6 +69,19 @@ pub fn tuck(piece: Piece, band: Band) -> Tucked {
   // Nothing is left out to make it fit.
   claim result.shapes.size == drawn.size
   claim every i in 0..drawn.size { result.shapes[i].points.size == drawn[i].points.size }
+  claim every i in 0..drawn.size { result.shapes[i].style == drawn[i].style }
+
+  // All of it ends up with room to spare, and a piece that had that already is left alone.
+  claim every shape in result.shapes {
+    every point in shape.points { is_clear(point.x, point.y, band) }
+  }
+
+  claim if has_room(piece.swung(piece.swing), piece.joint, band) {
+    result.size == 100 and result.swing == piece.swing and result.shapes == piece.untucked()
+  }
+
+  // No limb is bent further than it can go.
+  claim result.swing == piece.swing or piece.least_swing <= result.swing <= piece.most_swing
 
   // It's the same drawing, turned and scaled about its joint, and it's as large as that pose
   // allows.
@@ -79,6 +98,19 @@ pub fn tuck(piece: Piece, band: Band) -> Tucked {
   Tucked { band, wish: piece, swing, size, shapes: placed(shapes, joint, size) }
 }
 
+// This gives its own distances, so that a slip in `room_in` can't move the rule too.
+spec fn is_clear(x: Int, y: Int, band: Band) -> Bool {
+  band.top + 2 * per_millimeter <= y <= band.bottom - 2 * per_millimeter
+    and 5 * per_millimeter <= y <= page_height - 5 * per_millimeter
+    and x.abs() <= 58 * per_millimeter
+}
+
+spec fn has_room(shapes: [Shape], joint: Point, band: Band) -> Bool {
+  is_clear(joint.x, joint.y, band) and every shape in shapes {
+    every offset in shape.points { is_clear(joint.x + offset.x, joint.y + offset.y, band) }
+  }
+}
+
 // Where the piece would be if nothing were in its way.
 pub fn Piece.untucked(self) -> List<Shape> { placed(@swung(@swing), @joint, 100) }
 
@@ -86,6 +118,8 @@ data Room { left: Length, right: Length, top: Length, bottom: Length }
   where left <= right and top <= bottom
 
 fn room_in(band: Band) -> Room {
+  claim every point: Point { result.has(point) == is_clear(point.x, point.y, band) }
+
   Room {
     left: -half_width,
     right: half_width,
@@ -104,6 +138,10 @@ fn Room.nearest_to(self, point: Point) -> Point {
 
 // Tries the nearest poses first, and picks the one that costs least in pose and in size.
 fn best_swing(piece: Piece, joint: Point, room: Room) -> Degrees {
+  require room.has(joint)
+  claim result == piece.swing or piece.least_swing <= result <= piece.most_swing
+  claim if fits(piece.swung(piece.swing), joint, room, 100) { result == piece.swing }
+
   var best = piece.swing
   var least_cost = cost(0, largest_size(piece.swung(best), joint, room))
   for steps in 1..=60 {
@@ -134,10 +172,20 @@ fn turned(point: Point, sin: F64, cos: F64) -> Point {
 }
 
 fn placed(shapes: [Shape], joint: Point, size: Percent) -> List<Shape> {
+  claim result.size == shapes.size
+  claim every i, shape in shapes {
+    result[i].style == shape.style
+      and result[i].points == shape.points.map(it => place(it, joint, size))
+  }
+
   shapes.map(shape => shape.moved(offset => place(offset, joint, size)))
 }
 
 fn place(offset: Point, joint: Point, size: Percent) -> Point {
+  // It's scaled alike in both directions, to within the smallest length.
+  claim (100 * (result.x - joint.x) - offset.x * size).abs() < 100
+  claim (100 * (result.y - joint.y) - offset.y * size).abs() < 100
+
   Point { x: joint.x + offset.x * size / 100, y: joint.y + offset.y * size / 100 }
 }
 
@@ -147,6 +195,7 @@ fn largest_size(shapes: [Shape], joint: Point, room: Room) -> Percent {
 
   // A piece is never shrunk further than it has to be.
   claim result == 100 or not fits(shapes, joint, room, result + 1)
+  claim if fits(shapes, joint, room, 100) { result == 100 }
 
   var size: Percent = 100
   for shape in shapes {
