@@ -52,7 +52,7 @@ fn expect_tidy(part: Part) {
     expect side.all(point => (point.y - cut.y).abs() > 25 or (point.x - join.x).abs() <= 40)
   }
 
-  for piece in part.pieces { expect piece.size >= 20 }
+  for piece in part.pieces { expect piece.size >= 50 }
 }
 
 test "at the ends of the dials, parts are smooth at the cuts, on the page, and keep their pieces" {
@@ -62,6 +62,32 @@ test "at the ends of the dials, parts are smooth at the cuts, on the page, and k
       for band in Band.all {
         expect_tidy(fit(kind.sketch(), all_at(-10), band, common))
         expect_tidy(fit(kind.sketch(), all_at(10), band, common))
+      }
+    }
+  }
+}
+
+// The dials that shape a part, including its neighbors' that reach across a cut.
+fn dials_for(band: Band) -> List<Dial> {
+  match band {
+    :head => [:head, :eyes, :hat, :belly]
+    :middle => [:head, :belly, :arms, :props, :hips]
+    :legs => [:belly, :hips, :kick, :feet]
+  }
+}
+
+test "so are they when some dials are at one end and some at the other" {
+  set_time_limit(120s)
+  sketch = Species.all[each(0..Species.all.size)].sketch()
+  for common in extremes() {
+    for band in Band.all {
+      for ends in 0..(1 << dials_for(band).size) {
+        var dials = Dials {}
+        for i, dial in dials_for(band) {
+          dials.at(dial) = if (ends >> i) % 2 == 0 { -10 } else { 10 }
+        }
+
+        expect_tidy(fit(sketch, dials, band, common))
       }
     }
   }

@@ -35,3 +35,18 @@ test "a drawing that runs over a cut stops at the join" {
   side = [Point { x: 0, y: 500 }, Point { x: 900, y: 2000 }, Point { x: 900, y: 4000 }]
   expect Outline(side, :head, thin, stout).right == [side[0], side[1], Point { x: 750, y: 3600 }]
 }
+
+test "a straight side is bent into a curve with no corner" (own: Widths, common: Widths) {
+  for (band, cut) in [(Band.head, Cut.neck), (Band.legs, Cut.waist)] {
+    (from, to) = (own.join(cut).x, common.join(cut).x)
+    side = List.filled_by(61, i => Point { x: from, y: cut.y + 50 * (i - 30) })
+    bent = Outline(side, band, own, common).right.map(point => point.x)
+
+    // Across the cut, the other part carries straight on.
+    xs = if band == :head { bent + [to] } else { [to] + bent }
+    for i in 2..xs.size {
+      turn = (xs[i] - xs[i - 1]) - (xs[i - 1] - xs[i - 2])
+      expect turn.abs() <= (to - from).abs() / 30 + 3
+    }
+  }
+}

@@ -52,3 +52,16 @@ test "a piece changes only if it wouldn't fit" (length: StickLength, swing: Degr
   would_fit = tip.x.abs() <= 2900 and 3700 <= tip.y <= 6600
   expect tuck(piece, :middle).was_changed() == not would_fit
 }
+
+type Reach = Int where -3000 <= it <= 3000
+
+// The claims take `swung` on trust, since it works in floating point.
+test "a swing turns a piece clockwise without stretching it" (x: Reach, y: Reach, swing: Degrees) {
+  shape = Shape { style: :line, points: [Point { x, y }] }
+  tip = Piece { name: "stick", joint: Point { x: 0, y: 0 }, shapes: [shape] }.swung(
+    swing
+  )[0].points[0]
+  (length, angle) = (F64(x).hypot(F64(y)), F64(y).atan2(F64(x)) + F64(swing).to_radians())
+  expect F64(tip.x).is_near(length * angle.cos(), 0.51)
+  expect F64(tip.y).is_near(length * angle.sin(), 0.51)
+}
