@@ -68,7 +68,8 @@ fn stacked(sheets: Pile, to_fold: Str, to_staple: Str, size: Paper) -> Pile {
 
 fn nested(sheets: Pile, step: Str, size: Paper) -> Pile {
   for i, sheet in sheets {
-    expect labels(sheet.up) == ["Sheet {i + 1}, front"] and labels(sheet.down) == ["Sheet {i + 1}, back"]
+    expect labels(sheet.up) == ["Sheet {i + 1}, front"]
+      and labels(sheet.down) == ["Sheet {i + 1}, back"]
   }
 
   has_backs_up = says(step, "backs facing up", "fronts facing up")
@@ -80,17 +81,19 @@ fn nested(sheets: Pile, step: Str, size: Paper) -> Pile {
 }
 
 fn in_order(sheets: Pile, step: Str) -> Pile {
-  for i, sheet in sheets { expect labels(sheet.up).map(it => it.cut(',').0) == ["Sheet {i + 1}"] }
-  if says(step, "sheet 1 on top", "sheet 1 at the bottom") {
-    sheets
-  } else {
-    sheets.reversed()
+  for i, sheet in sheets {
+    expect labels(sheet.up).map(it => it.cut(',').0) == ["Sheet {i + 1}"]
   }
+
+  if says(step, "sheet 1 on top", "sheet 1 at the bottom") { sheets } else { sheets.reversed() }
 }
 
 fn from_left_edge(pile: Pile, has_fold_on_right: Bool, size: Paper) -> Pile {
   by = if has_fold_on_right { size.half_width() } else { 0.0 }
-  pile.map(leaf => leaf.changed(face => face.map(ink => Ink { ..ink, area: ink.area.moved_right(by) })))
+  pile.map(leaf => leaf.changed(face => face.map(ink => Ink {
+    ..ink,
+    area: ink.area.moved_right(by),
+  })))
 }
 
 fn labels(face: [Ink]) -> List<Text> {

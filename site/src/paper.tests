@@ -15,7 +15,10 @@ pub data Area { left: F64, right: F64, top: F64, bottom: F64 }
 
 pub fn Area.mirrored(self) -> Area { Area { ..self, left: -@right, right: -@left } }
 pub fn Area.spun(self) -> Area { Area { ..@mirrored(), top: -@bottom, bottom: -@top } }
-pub fn Area.moved_right(self, by: F64) -> Area { Area { ..self, left: @left + by, right: @right + by } }
+
+pub fn Area.moved_right(self, by: F64) -> Area {
+  Area { ..self, left: @left + by, right: @right + by }
+}
 
 pub type Mark =
   // The background of one strip.
