@@ -39,9 +39,10 @@ test "for any book and printer, the instructions give each character once, in or
   book = odd_book(size)
   tab = open_with(book, "Print and fold")
   inside = book.characters.flat_map(spread_of) + if size % 2 == 0 { spare_spread } else { [] }
+  on_cover = [1, 2 % size, 0].map(who => "({book.characters[who].species.name})").join(" ")
   for printer in printers {
     pages = make_book(tab, printer, :a4).flat_map(leaf => [reading(leaf.up), reading(leaf.down)])
-    expect pages[0].starts_with("The Mixed-Up Creature Book")
+    expect pages[0] == "The Mixed-Up Creature Book {on_cover}"
     expect pages[1..pages.size - 1] == inside
     expect pages[pages.size - 1].starts_with("There are {size.pow(3).with_commas()} creatures")
   }

@@ -37,6 +37,8 @@ pub fn own_widths(character: Character) -> Widths {
 
 // Every picture on the page comes from here, so they all have the same widths.
 pub fn fitted(character: Character, band: Band) -> Part {
+  claim result.outline.band == band and result.outline.widths == @widths
+
   figure.fit(@sketches[Int(character.species)], character.dials, band, @widths)
 }
 

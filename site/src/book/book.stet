@@ -30,6 +30,15 @@ fn are_different(a: Character, b: Character) -> Bool {
   a.id != b.id and a.name.spelled() != b.name.spelled()
 }
 
+// The type's claim shares `are_different` with the code, so this says the rule without it.
+pub proof fn names_are_never_shared(book: Book, one: Int, other: Int) {
+  require 0 <= one < other < book.characters.size
+
+  spec a = book.characters[one].name
+  spec b = book.characters[other].name
+  claim a.head + a.middle + a.legs != b.head + b.middle + b.legs
+}
+
 pub fn Book.find(self, id: Int) -> read Character? { @characters.first_where(it => it.id == id) }
 pub fn Book.is_full(self) -> Bool { @characters.size == max_characters }
 pub fn Book.can_remove(self) -> Bool { @characters.size > min_characters }

@@ -46,3 +46,21 @@ test "a saved book reads back, unless it has been given twins" {
   expect json.try_decode<Book>(saved) == Book.sample()
   expect json.try_decode<Book>(saved.replace(`"id":1`, `"id":0`)) is none
 }
+
+test "a saved book is refused if a name is shared, or has a piece that wouldn't match the others" {
+  saved = json.encode(Book.sample())
+  skeletons = `"head":"Ske","middle":"li","legs":"bop"`
+  expect json.try_decode<Book>(saved.replace(skeletons, `"head":"A","middle":"li","legs":"by"`))
+    is not none
+  for name in [
+    `"head":"Hex","middle":"ya","legs":"bl"`,
+    `"head":"Sk","middle":"li","legs":"bop"`,
+    `"head":"Ske","middle":"il","legs":"bop"`,
+    `"head":"Ske","middle":"","legs":"bop"`,
+    `"head":"Ske","middle":"li","legs":"op"`,
+    // This spells the frog's name, though it's split in other places.
+    `"head":"Ri","middle":"bbi","legs":"ton"`,
+  ] {
+    expect json.try_decode<Book>(saved.replace(skeletons, name)) is none
+  }
+}

@@ -7,6 +7,14 @@ import ./character { Character }
 // These count pages turned, and wrap around, so a mixture suits a book of any length.
 pub data Mixture { head: Int, middle: Int, legs: Int }
 
+// Heads and middles that are a page apart never match, however short the book is.
+pub const on_cover = Mixture { head: 1, middle: 2, legs: 0 }
+
+// So nobody is in the printed book twice.
+pub proof fn cover_is_mixed(book: Book) {
+  claim on_cover.character(:head, book).id != on_cover.character(:middle, book).id
+}
+
 pub fn Mixture.turns(self, band: Band) -> edit Int {
   match band {
     :head => @head

@@ -65,6 +65,19 @@ pub fn print_order(characters: Size, printer: Printer) -> List<Side> {
     seen(result, printer, at).is_cut == (at / 2 != 0 and at / 2 != (pages.size - 1) / 2)
   }
 
+  // `seen` finds a side by its place in the list, and a person finds it by its label.
+  claim every i, side in result {
+    if printer == :one_sided {
+      side.sheet == i + 1 and not side.is_back
+    } else {
+      i == 2 * (side.sheet - 1) + if side.is_back { 1 } else { 0 }
+    }
+  }
+
+  // Every two-sided sheet has a back, and every page comes out of the printer upright.
+  claim printer == :one_sided or result.size % 2 == 0
+  claim every i, side in result { side.is_upside_down == is_turned_by_printer(i, printer) }
+
   halves = halves_of(reading_order(characters))
   List.filled_by(halves.size / 2, i => match printer {
     :one_sided => stacked_side(halves, i)
@@ -97,6 +110,11 @@ fn nested_side(halves: [Half], i: Int, printer: Printer) -> Side {
     left: if is_back { early } else { late },
     right: if is_back { late } else { early },
   }
+}
+
+// A printer that flips a wide sheet on its long edge prints every second side head over heels.
+spec fn is_turned_by_printer(i: Int, printer: Printer) -> Bool {
+  printer == :long_edge and i % 2 == 1
 }
 
 // What a reader finds at a place in the book, once the sheets have been folded as instructed.

@@ -68,6 +68,8 @@ pub fn split(word: Str) -> Name? {
 }
 
 fn in_two(word: Str, legs: Link) -> Name? {
+  claim if result is some(name) { name.head + name.middle == word and name.legs == legs }
+
   start = try syllable_starts(word).first()
   Name { head: try Opening.of(word[..start]), middle: try Link.of(word[start..]), legs }
 }
@@ -123,6 +125,10 @@ const endings = "doo bop sig nut wump bert zel mop jig dum puff wick nog fuzz zo
 // Makes up a name that shares no syllable with `others`, so that each mixture is called something
 // different. The lists are longer than a book can be, so they never run out.
 pub fn invent(seed: u32, others: [Name]) -> Name {
+  claim every other in others {
+    result.head != other.head and result.middle != other.middle and result.legs != other.legs
+  }
+
   Name {
     head: unused(openings, :head, seed, others),
     middle: unused(middles, :middle, seed / 100, others),

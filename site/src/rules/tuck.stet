@@ -8,7 +8,7 @@ const cut_clearance = 100
 
 // They stay further from the edges of the page, which a printer can't reach or a staple covers.
 const edge_clearance = 250
-const half_width = 2900
+pub const half_width = 2900
 
 const swing_step = 3
 

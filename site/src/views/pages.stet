@@ -1,12 +1,9 @@
 // Whole pages of the printed book.
-import ../book/mixture { Mixture }
+import ../book/mixture { Mixture, on_cover }
 import ../rules/folding { Page }
 import ../rules/layout { Band, Cut, page_height, page_width }
 import ../studio
 import ./strips { Lettering, PictureStrip, WordsStrip, picture_center, words_center }
-
-// Heads and middles that are a page apart never match, however short the book is.
-const on_cover = Mixture { head: 1, middle: 2, legs: 0 }
 
 const to_find = [
   Mixture { head: 1, middle: 0, legs: 2 },

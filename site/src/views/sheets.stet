@@ -1,10 +1,18 @@
 // The sheets as they go through the printer, with their marks for folding, stapling and cutting.
 import ../rules/folding { Half, Printer, Side }
 import ../rules/layout { Band, Cut, page_height, page_width }
+import ../rules/shape { pen_width }
+import ../rules/tuck { half_width }
 import ./pages { BookPage }
+import ./strips { picture_center }
 
 // The cuts stop 12 mm short of the spine, which leaves room for the staples.
 const spine_margin = 600
+
+// The widest arm or prop is on the part of a strip that turns, and not in the margin or off the
+// page.
+claim spine_margin + pen_width < picture_center - half_width
+claim picture_center + half_width + pen_width < page_width
 
 pub view Sheets(sides: [Side], printer: Printer, is_in_outline: Bool) {
   <div class="sheets" class.outlines={is_in_outline}>
