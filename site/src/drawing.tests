@@ -109,3 +109,13 @@ test "each printed picture is its own character, with nothing left out" {
     expect_drawn(tab, side, book, [character, character, character], page, 3600)
   }
 }
+
+// A fill that crossed over itself would measure the same, and would take the markings with it.
+test "a body's color goes down one side of its outline and back up the other" {
+  tab = open_with(odd_book(2), "Flip through")
+  for band in Band.all {
+    part = ".strip-{band.name} .right-page .drawing"
+    (left, right) = (points_of(tab, "{part} .left-side"), points_of(tab, "{part} .right-side"))
+    expect points_of(tab, "{part} > .patch") == right + left.reversed()
+  }
+}
