@@ -25,6 +25,17 @@ test in_three {
   "Rumpelstiltskins" => "too_long"
 }
 
+test "a vowel with an accent is still a vowel" {
+  expect in_three("Ngọc") == "Ngọc-ba-doo"
+  expect in_three("Phương") == "Phương-ba-doo"
+  expect in_three("Llŷr") == "Llŷr-ba-doo"
+  expect in_three("Mădălina") == "Mă-dă-lina"
+  expect in_three("Mihăiță") == "Mi-hăi-ță"
+
+  // Some keyboards send an accent after its letter.
+  expect in_three("Zoe\u{308}") == "Zoë-ba-doo"
+}
+
 type Letter = a | e | y | b | r | h
 
 test "a name keeps every letter that was typed, in order" (letters: List<Letter>) {
