@@ -1,3 +1,5 @@
+import unicode
+
 const spare = Name { head: "Wob", middle: "ba", legs: "doo" }
 
 fn in_three(typed: Str) -> Text {
@@ -34,6 +36,29 @@ test "a vowel with an accent is still a vowel" {
 
   // Some keyboards send an accent after its letter.
   expect in_three("Zoe\u{308}") == "Zoë-ba-doo"
+}
+
+// These come from the alphabets of Europe, Turkey, Azerbaijan, West Africa and Vietnam, and from
+// Pinyin. They owe nothing to how the code tells a vowel.
+const latin_vowels = "aàáâãäåāăąǎạảấầẩẫậắằẳẵặæǣeèéêëēĕėęěẹẻẽếềểễệəɛiìíîïĩīĭįıǐỉị"
+  + "oòóôõöøǿōŏőơǒǫọỏốồổỗộớờởỡợœɔuùúûüũūŭůűųưǔǖǘǚǜụủứừửữựýÿŷỳỵỷỹ"
+
+const latin_consonants = "bɓcçćčdďđðɗfgğģhħjkķƙlļľłmnñńņňŋpqrřsśşšșṣßtţťțþvwŵxzźżž"
+
+test "every Latin letter is split as a vowel or a consonant, however its accent is sent" {
+  for vowel in latin_vowels.chars {
+    word = "B{vowel}d{vowel}m{vowel}"
+    for typed in [word, unicode.nfd(word)] {
+      expect in_three(typed) == "B{vowel}-d{vowel}-m{vowel}"
+    }
+  }
+
+  for consonant in latin_consonants.chars {
+    word = "Ba{consonant}o{consonant}u"
+    for typed in [word, unicode.nfd(word)] {
+      expect in_three(typed) == "Ba-{consonant}o-{consonant}u"
+    }
+  }
 }
 
 type Letter = a | e | y | b | r | h
