@@ -64,3 +64,9 @@ test "a saved book is refused if a name is shared, or has a piece that wouldn't 
     expect json.try_decode<Book>(saved.replace(skeletons, name)) is none
   }
 }
+
+test "a saved book still loads if a piece of a name starts with one of the rarer vowels" {
+  saved = json.encode(Book.sample())
+    .replace(`"head":"Ske","middle":"li","legs":"bop"`, `"head":"Mih","middle":"ăiță","legs":"ýa"`)
+  expect json.try_decode<Book>(saved)?.characters[0].name.spelled() == "Mihăițăýa"
+}

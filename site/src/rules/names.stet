@@ -6,7 +6,12 @@ import ./layout { Band }
 pub const max_letters = 15
 const max_bytes = 4 * max_letters
 
-const vowels = "aeiouàáâãäåæèéêëìíîïòóôõöøùúûüāēīōūąęěůőűœı"
+// Each may have any accent.
+const vowels = "aeiouyæøœıəɛɔ"
+
+// Saved books have pieces that start with other vowels than these, such as ă. Adding a letter here
+// would make those books unreadable.
+const never_start_a_link = "aeiouyàáâãäåæèéêëìíîïòóôõöøùúûüāēīōūąęěůőűœı"
 
 // Pairs of consonants that sound best if they stay together.
 const blends = "bl br ch cl cr dr fl fr gl gr ph pl pr sh th tr wh"
@@ -16,7 +21,11 @@ const blends = "bl br ch cl cr dr fl fr gl gr ph pl pr sh th tr wh"
 pub type Opening = Text where it.size <= max_bytes and has_vowel(it.char_list())
 
 pub type Link = Text
-  where it.size <= max_bytes and has_vowel(it.char_list()) and not is_vowel_at(it.char_list(), 0)
+  where it.size <= max_bytes and has_vowel(it.char_list()) and may_start_a_link(it.char_list())
+
+fn may_start_a_link(letters: [Char]) -> Bool {
+  not (is_vowel_at(letters, 0) and never_start_a_link.contains("{unicode.lower_char(letters[0])}"))
+}
 
 pub data Name is Json { head: Opening, middle: Link, legs: Link }
 
@@ -41,7 +50,7 @@ pub table NameProblem | advice: Str {
 // Makes a name of what someone typed. If that has fewer than three syllables, it borrows the rest
 // from `spare`, so Tom may become Tombadoo.
 pub fn from_typed(typed: Str, spare: Name) -> Name {
-  letters = unicode.trim(typed).char_list()
+  letters = unicode.nfc(unicode.trim(typed)).char_list()
   if letters.is_empty() { fail NameProblem.blank }
   if not letters.all(unicode.is_letter) { fail NameProblem.not_one_word }
   if letters.size > max_letters { fail NameProblem.too_long }
@@ -107,7 +116,11 @@ fn is_vowel_at(letters: [Char], i: Int) -> Bool {
   is_plain_vowel(letter)
 }
 
-fn is_plain_vowel(letter: Char) -> Bool { vowels.contains("{unicode.lower_char(letter)}") }
+fn is_plain_vowel(letter: Char) -> Bool {
+  var letter_and_accents = List<Int>()
+  unicode.push_nfd_codes(edit letter_and_accents, unicode.lower_char(letter))
+  letter is not 'y' | 'Y' and vowels.char_list().any(it => Int(it) == letter_and_accents[0])
+}
 
 fn capitalized(letters: [Char]) -> Text {
   var word = ""
