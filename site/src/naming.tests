@@ -22,6 +22,19 @@ test "a short name borrows its ending" {
   expect tab.value("Name") == "Tomlibop" and syllables(tab) == ["Tom", "li", "bop"]
 }
 
+test "a name with a borrowed ending can be edited" {
+  tab = open_workshop()
+  for typed in ["Hippopotamus", "Schmidt"] {
+    tab.type("Name", typed)
+    tab.press("enter")
+  }
+
+  edited = tab.value("Name").replace("Schmidt", "Schmitt")
+  tab.type("Name", edited)
+  tab.press("enter")
+  expect cast(tab)[0] == edited
+}
+
 test "a name that's left in the field goes to the character that it was typed for" {
   tab = open_workshop()
   tab.type("Name", "Barnaby")
