@@ -50,6 +50,9 @@ pub table NameProblem | advice: Str {
 // Makes a name of what someone typed. If that has fewer than three syllables, it borrows the rest
 // from `spare`, so Tom may become Tombadoo.
 pub fn from_typed(typed: Str, spare: Name) -> Name {
+  // No name comes of this that would be too long to type.
+  claim if succeeds { result.spelled().char_count() <= max_letters }
+
   letters = unicode.nfc(unicode.trim(typed)).char_list()
   if letters.is_empty() { fail NameProblem.blank }
   if not letters.all(unicode.is_letter) { fail NameProblem.not_one_word }

@@ -74,6 +74,16 @@ test "a name keeps every letter that was typed, in order" (letters: List<Letter>
   expect name.spelled().lower_ascii().starts_with(typed)
 }
 
+test "whatever a character was called before, its new name can be typed again" (
+  attempts: List<List<Letter>>,
+) {
+  var name = spare
+  for letters in attempts {
+    name = from_typed(letters.map(letter => letter.name).join(""), name) catch _ { continue }
+    expect from_typed(name.spelled(), spare).spelled() == name.spelled()
+  }
+}
+
 test "invented names share no syllables, and split as they were made" (seed: u32) {
   var names = List<Name>()
   for _ in 0..18 { names.push(invent(seed, names)) }
