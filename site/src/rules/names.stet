@@ -43,12 +43,13 @@ pub table NameProblem | advice: Str {
   blank               | "Every character needs a name."
   not_one_word        | "Use one word, with only letters in it."
   too_long            | "Use 15 letters or fewer."
+  no_room             | "That leaves no room for an ending. Use fewer letters."
   no_vowel            | "A name needs an a, e, i, o, u or y."
   taken               | "Another character already has that name."
 }
 
 // Makes a name of what someone typed. If that has fewer than three syllables, it borrows the rest
-// from `spare`, so Tom may become Tombadoo.
+// from `spare`, so Tom may become Tombadoo. If that would be too long, it gets a short ending.
 pub fn from_typed(typed: Str, spare: Name) -> Name {
   // No name comes of this that would be too long to type.
   claim if succeeds { result.spelled().char_count() <= max_letters }
@@ -59,9 +60,13 @@ pub fn from_typed(typed: Str, spare: Name) -> Name {
   if letters.size > max_letters { fail NameProblem.too_long }
 
   word = capitalized(letters)
-  if split(word) is some(name) { return name }
   head = Opening.of(word) else fail NameProblem.no_vowel
-  in_two(word, spare.legs) else Name { ..spare, head }
+  for lender in [spare, Name { head, middle: "ba", legs: "do" }] {
+    name = split(word) else in_two(word, lender.legs) else Name { ..lender, head }
+    if name.spelled().char_count() <= max_letters { return name }
+  }
+
+  fail NameProblem.no_room
 }
 
 // Returns none if the word has fewer than three syllables.

@@ -25,6 +25,12 @@ test in_three {
   "Grrr"             => "no_vowel"
   "Rumpelstiltskin"  => "Rum-pels-tiltskin"
   "Rumpelstiltskins" => "too_long"
+  "Schmaltzzz"       => "Schmaltzzz-ba-doo"
+  "Schmaltzzzz"      => "Schmaltzzzz-ba-do"
+  "Schmaltzzzzz"     => "no_room"
+  "Christchurch"     => "Christ-church-doo"
+  "Schwarzschild"    => "Schwarzs-child-do"
+  "Schwartzschild"   => "no_room"
 }
 
 test "a vowel with an accent is still a vowel" {
@@ -66,6 +72,12 @@ type Letter = a | e | y | b | r | h
 test "a name keeps every letter that was typed, in order" (letters: List<Letter>) {
   typed = letters.map(letter => letter.name).join("").first_chars(max_letters)
   name = from_typed(typed, spare) catch problem {
+    // The shortest ending is two letters for each syllable that's missing.
+    if problem == :no_room {
+      expect typed.size + 2 * (2 - syllable_starts(typed).size) > 15
+      return
+    }
+
     expect problem == if typed.is_empty() { NameProblem.blank } else { :no_vowel }
     expect not typed.has('a') and not typed.has('e') and not typed.has('y')
     return
