@@ -75,3 +75,12 @@ test "two tabs share the book, and one can't undo the other's work" {
   expect first.value("Feet") == "-5" and second.value("Eyes") == "5"
   expect first.is_disabled("Undo") and second.is_enabled("Undo")
 }
+
+test "a dial that's dragged away and back leaves nothing to undo, and keeps what can be redone" {
+  tab = open_workshop()
+  tab.click("Take out of the book")
+  tab.click("Undo")
+  drag_eyes(tab, [0.5, 0.9, 0.5])
+  expect tab.value("Eyes") == "0"
+  expect tab.is_disabled("Undo") and tab.is_enabled("Redo")
+}
