@@ -15,11 +15,15 @@ live saved = storage.slot("book", Book.sample(), on.outside_change: forget_histo
 pub live book = @saved.value
 
 var history = undo.History<Book>.new(max_steps: 200)
-pub live can_undo = @history.can_undo()
-pub live can_redo = @history.can_redo()
+pub live can_undo = @has_open_step or @history.can_undo()
+pub live can_redo = not @has_open_step and @history.can_redo()
 
-// The control that's being dragged or typed in. All that it does meanwhile is one step to undo.
-var gesture: Text? = none
+// A control that's being dragged or typed in. All that it does meanwhile is one step to undo, which
+// is recorded at its end, unless it has left the book as it found it.
+data Gesture { control: Text?, before: Book }
+
+var gesture: Gesture? = none
+live has_open_step = @gesture is some(it) and it.before != @book
 
 var chosen_id = 0
 
@@ -53,12 +57,15 @@ pub fn change(make_change: fn(edit Book), control: Text? = none) {
   var changed = copy @book
   make_change(edit changed)
   if changed == @book { return }
-  if control is none or control != @gesture { @history.record(@book) }
-  @gesture = control
+  if control != @gesture?.control { end_gesture() }
+  if @gesture is none { @gesture = Gesture { control, before: @book } }
   @saved.set(changed)
+  if control is none { end_gesture() }
 }
 
-pub fn end_gesture() { @gesture = none }
+pub fn end_gesture() {
+  if @gesture.take() is some(it) and it.before != @book { @history.record(it.before) }
+}
 
 pub fn adjust(id: Int, make_change: fn(edit Character), control: Text? = none) {
   var character: Character = copy @book.find(id) else return
@@ -85,11 +92,13 @@ pub fn remove(id: Int) {
 }
 
 pub fn undo_step() {
+  end_gesture()
   var earlier = copy @book
   if @history.undo(edit earlier) { go_to(earlier) }
 }
 
 pub fn redo_step() {
+  end_gesture()
   var later = copy @book
   if @history.redo(edit later) { go_to(later) }
 }
@@ -102,5 +111,5 @@ fn go_to(version: Book) {
 
 fn forget_history() {
   @history.clear()
-  end_gesture()
+  @gesture = none
 }

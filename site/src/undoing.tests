@@ -1,4 +1,5 @@
 // Undo and Redo, against a plain list of the books that there have been.
+import random
 import test_tabs { BrowserTab }
 import ./helpers { open_workshop }
 
@@ -16,11 +17,12 @@ fn press_in_words(tab: BrowserTab, keys: [Str]) {
   tab.press("tab")
 }
 
-test "Undo and Redo go through just the books that differ from the one before" (steps: [Step; 6]) {
-  set_time_limit(300s)
+test "Undo and Redo go through just the books that differ from the one before" {
+  set_time_limit(120s)
   tab = open_workshop()
-  var books = [look(tab)].list(), at = 0
-  for step in steps {
+  var books = [look(tab)].list(), at = 0, rng = random.new(u64(each(0..3)))
+  for _ in 0..30 {
+    step = Step.all[rng.below(Step.all.size)]
     match step {
       :add_letter => press_in_words(tab, ["s"])
       :add_and_rub_out => press_in_words(tab, ["s", "backspace"])
