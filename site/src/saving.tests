@@ -1,5 +1,6 @@
+import json
 import test_tabs { BrowserTab, css, wait }
-import ./helpers { add, cast, open_workshop }
+import ./helpers { add, cast, odd_book, open_workshop }
 
 with test_tabs
 
@@ -83,4 +84,11 @@ test "a dial that's dragged away and back leaves nothing to undo, and keeps what
   drag_eyes(tab, [0.5, 0.9, 0.5])
   expect tab.value("Eyes") == "0"
   expect tab.is_disabled("Undo") and tab.is_enabled("Redo")
+}
+
+test "a tab that hasn't heard of another's work doesn't save over it" {
+  tab = open_workshop()
+  tab.store(:local, "book", json.encode(odd_book(12)), is_heard: false)
+  tab.type("Eyes", "4")
+  expect cast(tab).size == 12 and tab.value("Eyes") == "4"
 }
