@@ -1,5 +1,8 @@
 import json
-import test_tabs { BrowserTab, css, wait }
+import test_tabs { BrowserTab, css, open_tab, wait }
+import ./art/dials { Dials }
+import ./book/book { Book }
+import ./book/character { Character }
 import ./helpers { add, cast, odd_book, open_workshop }
 
 with test_tabs
@@ -91,4 +94,55 @@ test "a tab that hasn't heard of another's work doesn't save over it" {
   tab.store(:local, "book", json.encode(odd_book(12)), is_heard: false)
   tab.type("Eyes", "4")
   expect cast(tab).size == 12 and tab.value("Eyes") == "4"
+}
+
+type Deed = dial | words | name | color | add | remove | move | title | undo | redo
+
+fn carry_out(tab: BrowserTab, deed: Deed) {
+  match deed {
+    :dial => tab.type("Eyes", "4")
+    :words => tab.type("Words for the head", "Boo")
+    :name => {
+      tab.type("Name", "Barnaby")
+      tab.press("enter")
+    }
+    :color => tab.click("Pea")
+    :add => add(tab, "tiger")
+    :remove => tab.click("Take out of the book")
+    :move => for key in ["space", "right", "space"] { tab.press_in("Move Skelibop", key) }
+    :title => {
+      tab.click("Print and fold")
+      tab.type("Title", "Odd")
+    }
+    :undo => tab.click("Undo")
+    :redo => tab.click("Redo")
+  }
+}
+
+fn saved_book(tab: BrowserTab) -> Book {
+  json.decode<Book>(tab.stored(:local, "book") else panic("nothing is saved"))
+}
+
+// What's saved once another tab has done some work, and this one has then done something.
+fn after_both(deed: Deed, is_heard: Bool) -> Book {
+  tab = open_tab("/", browser: if is_heard { "told" } else { "behind" })
+  for label in ["Make characters", "Plum", "Cocoa", "Undo"] { tab.click(label) }
+  var theirs = saved_book(tab)
+  theirs.update(Character { ..theirs.characters[0], dials: Dials { feet: 7 } })
+  theirs.add(theirs.newcomer(:bee, 0))
+  theirs.dedication = "For Rosie"
+  tab.store(:local, "book", json.encode(theirs), is_heard: is_heard)
+  wait(1s)
+
+  // A tab that has heard has nothing to undo or redo.
+  is_about_history = deed is :undo | :redo
+  if not (is_heard and is_about_history) { carry_out(tab, deed) }
+  expect not is_heard or (saved_book(tab) == theirs) == is_about_history
+  saved_book(tab)
+}
+
+test "whatever is done in a tab that's behind, the book ends as if it had kept up" {
+  set_time_limit(120s)
+  deed = Deed.all[each(0..Deed.all.size)]
+  expect after_both(deed, false) == after_both(deed, true)
 }
