@@ -2,10 +2,12 @@
 import storage
 import extra/undo
 import widgets/toasts
+import ./art/dials { Dial, Setting }
 import ./art/figure { Part }
 import ./art/species { Species }
 import ./book/book { Book }
 import ./book/character { Character }
+import ./book/story { max_line_length }
 import ./rules/layout { Band }
 import ./rules/names { Name }
 import ./rules/seams { Widths }
@@ -53,13 +55,18 @@ pub fn choose(id: Int) {
   end_gesture()
 }
 
-pub fn change(make_change: fn(edit Book), control: Text? = none) {
-  var changed = copy @book
-  make_change(edit changed)
-  if changed == @book { return }
+// The change is made to the newest saved book, which this tab may not have heard of yet.
+pub fn change<E>(make_change: pure fn(edit Book) fails E, control: Text? = none) fails E {
   if control != @gesture?.control { end_gesture() }
-  if @gesture is none { @gesture = Gesture { control, before: @book } }
-  @saved.set(changed)
+  shown = copy @book
+  before = @saved.change(it => {
+    newest = copy it
+    make_change(edit it)
+    newest
+  })
+
+  if before != shown { forget_history() }
+  if @gesture is none { @gesture = Gesture { control, before } }
   if control is none { end_gesture() }
 }
 
@@ -67,21 +74,38 @@ pub fn end_gesture() {
   if @gesture.take() is some(it) and it.before != @book { @history.record(it.before) }
 }
 
-pub fn adjust(id: Int, make_change: fn(edit Character), control: Text? = none) {
-  var character: Character = copy @book.find(id) else return
-  make_change(edit character)
+pub fn adjust(id: Int, make_change: pure fn(edit Character), control: Text? = none) {
   change(
-    it => it.update(character) catch problem { toasts.show(problem.advice, kind: :error) },
+    it => {
+      var character: Character = copy it.find(id) else return
+      make_change(edit character)
+      it.update(character)
+    },
     control: control,
-  )
+  ) catch problem { toasts.show(problem.advice, kind: :error) }
+}
+
+pub fn turn_dial(id: Int, dial: Dial, setting: Setting) {
+  adjust(id, it => it.dials.at(dial) = setting, control: dial.name)
+}
+
+pub fn retell(id: Int, band: Band, line: Str) {
+  adjust(id, it => it.story.line(band) = line.first_chars(max_line_length), control: "{band.name} words")
 }
 
 pub fn rename(id: Int, name: Name) { adjust(id, it => it.name = name) }
 
 pub fn add(species: Species) {
-  newcomer = @book.newcomer(species, new_seed())
-  change(it => it.add(newcomer))
-  choose(newcomer.id)
+  seed = new_seed()
+  change(it => it.add(it.newcomer(species, seed)))
+  choose(@book.characters[@book.characters.size - 1].id)
+}
+
+pub fn move(id: Int, to: Size) {
+  change(it => {
+    from = it.characters.find_where(character => character.id == id) else return
+    it.move(from, min(to, it.characters.size - 1))
+  })
 }
 
 // The next character along takes its place on the bench.
@@ -105,8 +129,10 @@ pub fn redo_step() {
 
 // The character that this changes goes on the bench, so that the change can be seen.
 fn go_to(version: Book) {
-  choose(version.characters.first_where(it => not @book.characters.has(it))?.id else @chosen.id)
-  @saved.set(version)
+  shown = copy @book
+  choose(version.characters.first_where(it => not shown.characters.has(it))?.id else @chosen.id)
+  @saved.change(it => if it == shown { it = copy version })
+  if @book != version { forget_history() }
 }
 
 fn forget_history() {

@@ -19,7 +19,7 @@ pub view Cast() {
       name={character => character.name.spelled()}
       label="The characters, in the book’s order"
       flow={:across}
-      on.move={studio.change(it => it.move(value.from.index, value.to.index))}
+      on.move={studio.move(value.id, value.to.index)}
     >
       view row(character) {
         <button

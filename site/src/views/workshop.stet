@@ -1,7 +1,7 @@
 // Where characters are chosen and exaggerated.
 import icons { Icon }
 import ../art/colors { Coat }
-import ../art/dials { Dial, Dials, Setting }
+import ../art/dials { Dial, Dials }
 import ../book/character { Character }
 import ../book/story { max_line_length }
 import ../rules/layout { Band }
@@ -29,14 +29,6 @@ pub view Workshop() {
 }
 
 view PartControls(character: Character, band: Band) {
-  fn retell(line: Str) {
-    studio.adjust(
-      character.id,
-      it => it.story.line(band) = line.first_chars(max_line_length),
-      control: "{band.name} words",
-    )
-  }
-
   <section class="part" aria-label="The {band.name}">
     for dial in Dial.all.filter(it => it.band == band) key dial {
       <DialControl character={character} dial={dial}/>
@@ -47,7 +39,7 @@ view PartControls(character: Character, band: Band) {
         aria-label="Words for the {band.name}"
         maxlength={max_line_length}
         value={character.story.line(band)}
-        on.input={retell(value)}
+        on.input={studio.retell(character.id, band, value)}
         on.change={studio.end_gesture()}
       />
     </label>
@@ -55,10 +47,6 @@ view PartControls(character: Character, band: Band) {
 }
 
 view DialControl(character: Character, dial: Dial) {
-  fn turn_to(setting: Setting) {
-    studio.adjust(character.id, it => it.dials.at(dial) = setting, control: dial.name)
-  }
-
   <label class="dial">
     {dial.label}
     <input
@@ -67,7 +55,7 @@ view DialControl(character: Character, dial: Dial) {
       min="-10"
       max="10"
       value={character.dials.at(dial)}
-      on.input={turn_to(value)}
+      on.input={studio.turn_dial(character.id, dial, value)}
       on.change={studio.end_gesture()}
     />
     <small><span>{dial.low}</span><span>{dial.high}</span></small>
