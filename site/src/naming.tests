@@ -43,6 +43,13 @@ test "a name that's left in the field goes to the character that it was typed fo
   expect tab.value("Name") == "Cluckledoo"
 }
 
+test "a name that's still in the field is printed by the browser's own Print command" {
+  tab = open_workshop()
+  tab.type("Name", "Barnaby")
+  tab.fire_event(css("body"), "beforeprint")
+  expect tab.texts(css(".syllable"))[..3] == ["Bar-", "na-", "by"]
+}
+
 test "a name that won't do is explained, and the old one stays" {
   tab = open_workshop()
   for (typed, advice) in [
