@@ -146,3 +146,34 @@ test "whatever is done in a tab that's behind, the book ends as if it had kept u
   deed = Deed.all[each(0..Deed.all.size)]
   expect after_both(deed, false) == after_both(deed, true)
 }
+
+type Leaving = reload | close | print
+
+test "what's been typed in any field is kept, however the field is left" {
+  set_time_limit(120s)
+  (room, field) = each(
+    ("Make characters", "Name"),
+    ("Make characters", "Words for the legs"),
+    ("Print and fold", "Title"),
+    ("Print and fold", "Dedication"),
+  )
+
+  for i, leaving in Leaving.all {
+    var tab = open_tab("/")
+    typed = ["Barnaby", "Tabitha", "Dorothy"][i]
+    tab.click(room)
+    tab.type(field, typed)
+    match leaving {
+      :reload => tab.reload()
+      :close => {
+        tab.close()
+        tab = open_tab("/")
+      }
+      :print => tab.fire_event(css("body"), "beforeprint")
+    }
+
+    tab.click(room)
+    expect tab.value(field) == typed
+    tab.close()
+  }
+}
