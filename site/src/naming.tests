@@ -1,14 +1,15 @@
-import test_tabs { BrowserTab, css }
+import test_tabs { BrowserTab, css, wait }
 import ./helpers { cast, open_workshop }
 
 with test_tabs
 
 fn syllables(tab: BrowserTab) -> List<Text> { tab.texts(css(".naming span")) }
 
-test "a name is split as it's typed, and goes into the book at Enter" {
+test "a name is split and goes into the book as it's typed, and is tidied at Enter" {
   tab = open_workshop()
   tab.type("Name", "barnaby")
-  expect syllables(tab) == ["Bar", "na", "by"] and cast(tab)[0] == "Skelibop"
+  expect syllables(tab) == ["Bar", "na", "by"] and cast(tab)[0] == "Barnaby"
+  expect tab.value("Name") == "barnaby"
   tab.press("enter")
   expect tab.value("Name") == "Barnaby" and cast(tab)[0] == "Barnaby"
   tab.click("Flip through")
@@ -20,6 +21,34 @@ test "a short name borrows its ending" {
   tab.type("Name", "Tom")
   tab.press("enter")
   expect tab.value("Name") == "Tomlibop" and syllables(tab) == ["Tom", "li", "bop"]
+}
+
+test "a name that's cut short borrows from the old name, and not from what was rubbed out" {
+  tab = open_workshop()
+  tab.type("Name", "Tomasina")
+  for _ in 0..5 { tab.press("backspace") }
+  expect tab.value("Name") == "Tom" and cast(tab)[0] == "Tomlibop"
+}
+
+test "Escape brings back the old name, and a whole new name is one step to undo" {
+  tab = open_workshop()
+  tab.type("Name", "Barnaby")
+  tab.press("escape")
+  expect tab.value("Name") == "Skelibop" and cast(tab)[0] == "Skelibop" and tab.is_disabled("Undo")
+  tab.type("Name", "Barnaby")
+  tab.click("Undo")
+  expect tab.value("Name") == "Skelibop" and cast(tab)[0] == "Skelibop" and tab.is_disabled("Undo")
+}
+
+test "a name from another tab replaces one that's being typed, and Escape doesn't take it back" {
+  (first, second) = (open_workshop(), open_workshop())
+  first.type("Name", "Barnaby")
+  wait(1s)
+  second.type("Name", "Tabitha")
+  wait(1s)
+  first.press("escape")
+  wait(1s)
+  expect first.value("Name") == "Tabitha" and cast(second)[0] == "Tabitha"
 }
 
 test "a name with a borrowed ending can be edited" {

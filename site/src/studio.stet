@@ -93,7 +93,9 @@ pub fn retell(id: Int, band: Band, line: Str) {
   adjust(id, it => it.story.line(band) = line.first_chars(max_line_length), control: "{band.name} words")
 }
 
-pub fn rename(id: Int, name: Name) { adjust(id, it => it.name = name) }
+pub fn rename(id: Int, name: Name, control: Text? = none) {
+  adjust(id, it => it.name = name, control: control)
+}
 
 pub fn add(species: Species) {
   seed = new_seed()

@@ -8,13 +8,18 @@ import ../studio
 // What the field holds: a name that can be used, or the reason that it can't.
 type Reading = usable(Name) | refused(NameProblem)
 
-fn reading_of(typed: Str, character: Character) -> Reading {
-  :usable(studio.book.name_for(character, typed) catch problem { return :refused(problem) })
+// What's been typed so far. `before` is the name from before the typing began. It lends its ending
+// to a short name, and stands for as long as what's typed is refused.
+data Draft { typed: Text, before: Name }
+
+fn reading_of(draft: Draft, character: Character) -> Reading {
+  as_it_was = Character { ..character, name: draft.before }
+  :usable(studio.book.name_for(as_it_was, draft.typed) catch problem { return :refused(problem) })
 }
 
+// The name is saved as it's typed, since a reload or a print takes the field away with no warning.
 pub view NameField(character: Character) {
-  // What's been typed waits here until Enter, or until the field is left.
-  var draft: Text? = none
+  var draft: Draft? = none
   live name = character.name
   live reading: Reading = if @draft is some(draft) {
     reading_of(draft, character)
@@ -22,16 +27,32 @@ pub view NameField(character: Character) {
     :usable(@name)
   }
 
+  live before = @draft?.before else @name
+  live outcome = if @reading is :usable(usable) { usable } else { @before }
+
+  // Undo, Invent and other tabs change the name too.
   task follow_name {
     restart on @name
 
-    @draft = none
+    if @name != @outcome { @draft = none }
+  }
+
+  fn save(new_name: Name) { studio.rename(character.id, new_name, control: "name") }
+
+  fn retype(typed: Str) {
+    @draft = Draft { typed, before: @before }
+    save(@outcome)
   }
 
   fn finish() {
-    :usable(typed_name) = @reading else return
-    studio.rename(character.id, typed_name)
-    @draft = none
+    if @outcome != @name { save(@outcome) }
+    studio.end_gesture()
+    if @reading is :usable(_) { @draft = none }
+  }
+
+  fn cancel() {
+    if @draft.take() is some(draft) { save(draft.before) }
+    studio.end_gesture()
   }
 
   <div class="naming">
@@ -42,11 +63,11 @@ pub view NameField(character: Character) {
       spellcheck="false"
       aria-describedby="name-reading"
       aria-invalid={@reading is :refused(_)}
-      value={@draft else @name.spelled()}
-      on.input={@draft = value}
+      value={@draft?.typed else @name.spelled()}
+      on.input={retype(value)}
       on.blur={finish()}
       on.keydown.enter={finish()}
-      on.keydown.escape={@draft = none}
+      on.keydown.escape={cancel()}
     />
     <button on.click={studio.rename(character.id, studio.book.invent_name(studio.new_seed()))}>
       <Icon name={icons.sparkles}/>"Invent"
