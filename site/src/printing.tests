@@ -166,3 +166,17 @@ test "the browser's own Print command brings out the sheets" {
   tab.fire_event(css("body"), "beforeprint")
   expect tab.count(css(".sheet")) == 8
 }
+
+// The instructions aren't printed, so whoever folds the sheets tomorrow comes back here for them.
+test "a later visit has the same sheets and instructions" {
+  set_time_limit(120s)
+  tab = open_printing()
+  choice = each("Both sides, flipped on the short edge", "Both sides, flipped on the long edge")
+  tab.click(choice)
+  tab.click("Outlines only, for coloring in")
+  steps = tab.texts(css(".steps p"))
+  tab.reload()
+  tab.click("Print and fold")
+  expect tab.texts(css(".steps p")) == steps and tab.is_checked(choice)
+  expect tab.count(css(".sheets.outlines")) == 1
+}
