@@ -2,11 +2,14 @@
 // Prints the built page to PDF. A page test can't see where the browser breaks pages, and one blank
 // or split page would put every later front on a back.
 import assert from "node:assert/strict";
-import { after, test } from "node:test";
+import { after, afterEach, test } from "node:test";
 import { openTab } from "./support/chromium.mjs";
 
 const tab = await openTab();
 after(() => tab.close());
+
+// The choice of printer is saved.
+afterEach(() => tab.run(() => localStorage.clear()));
 
 // In millimeters, and upright, so that it's up to the page to ask for landscape.
 const papers = { A4: [210, 297], Letter: [215.9, 279.4] };

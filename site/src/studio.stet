@@ -75,14 +75,13 @@ pub fn end_gesture() {
 }
 
 pub fn adjust(id: Int, make_change: pure fn(edit Character), control: Text? = none) {
-  change(
-    it => {
-      var character: Character = copy it.find(id) else return
-      make_change(edit character)
-      it.update(character)
-    },
-    control: control,
-  ) catch problem { toasts.show(problem.advice, kind: :error) }
+  change(it => {
+    var character: Character = copy it.find(id) else return
+    make_change(edit character)
+    it.update(character)
+  }, control: control) catch problem {
+    toasts.show(problem.advice, kind: :error)
+  }
 }
 
 pub fn turn_dial(id: Int, dial: Dial, setting: Setting) {
@@ -90,7 +89,11 @@ pub fn turn_dial(id: Int, dial: Dial, setting: Setting) {
 }
 
 pub fn retell(id: Int, band: Band, line: Str) {
-  adjust(id, it => it.story.line(band) = line.first_chars(max_line_length), control: "{band.name} words")
+  adjust(
+    id,
+    it => it.story.line(band) = line.first_chars(max_line_length),
+    control: "{band.name} words",
+  )
 }
 
 pub fn rename(id: Int, name: Name, control: Text? = none) {

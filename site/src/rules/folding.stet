@@ -1,4 +1,5 @@
 // Decides what's on each page of the book, and where each page is printed.
+import json { Json }
 
 // A character has two pages that face each other, with its words on the left and its picture on the
 // right. The words are on the back of the leaf before, so they turn strip by strip too.
@@ -44,6 +45,8 @@ fn page_at(at: Int, characters: Size) -> Page {
 
 // How the printer turns a sheet over, if it can.
 pub type Printer = one_sided | short_edge | long_edge
+
+pub Printer is Json
 
 // A page as it's printed, on one half of a sheet.
 pub data Half { page: Page, is_right_hand: Bool, is_cut: Bool }

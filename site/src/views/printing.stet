@@ -1,13 +1,22 @@
 // Where the cover is written, and the book is printed.
 import icons { Icon }
+import json { Json }
+import storage
 import ../book/book { max_cover_length }
 import ../rules/folding { Printer }
 import ../studio
 import ./instructions { Instructions }
 import ./sheets { Sheets }
 
-var printer = Printer.one_sided
-var is_in_outline = false
+data Choices is Json { printer: Printer = :one_sided, is_in_outline: Bool = false }
+
+// These are saved, since the folding may be done on another day, and depends on the printer.
+live choices = storage.slot("printing", Choices {})
+live printer = @choices.value.printer
+live is_in_outline = @choices.value.is_in_outline
+
+fn choose_printer(choice: Printer) { @choices.change(it => it.printer = choice) }
+fn choose_outlines(is_chosen: Bool) { @choices.change(it => it.is_in_outline = is_chosen) }
 
 table printer_label(choice: Printer) -> Str {
   :one_sided  => "One side only"
@@ -30,14 +39,15 @@ pub view Printing() {
               type="radio"
               name="printer"
               checked={@printer == choice}
-              on.change={@printer = choice}
+              on.change={choose_printer(choice)}
             />
             {printer_label(choice)}
           </label>
         }
       </fieldset>
       <label>
-        <input type="checkbox" checked={edit @is_in_outline}/>"Outlines only, for coloring in"
+        <input type="checkbox" checked={@is_in_outline} on.change={choose_outlines(checked)}/>
+        "Outlines only, for coloring in"
       </label>
       <button class="primary" on.click={Window.print()}>
         <Icon name={icons.printer}/>"Print {@sheet_count} sheets"
