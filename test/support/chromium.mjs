@@ -34,7 +34,9 @@ function launch(profile) {
     ...(STET_NO_BROWSER_SANDBOX === "1" ? ["--no-sandbox"] : []),
   ];
 
-  return spawn(program, flags, { stdio: ["ignore", "ignore", "ignore", "pipe", "pipe"] });
+  // It gets a process group of its own, so that a crash can take all of it at once.
+  const stdio = ["ignore", "ignore", "ignore", "pipe", "pipe"];
+  return spawn(program, flags, { stdio, detached: true });
 }
 
 // Chromium's messages are JSON, with a zero byte after each.
@@ -61,7 +63,11 @@ function connect(browser) {
 
 export async function openTab() {
   const profile = await mkdtemp(join(tmpdir(), "creature-book-"));
-  const browser = launch(profile), ask = connect(browser), server = await serve(process.env.SITE);
+  return openIn(profile, await serve(process.env.SITE));
+}
+
+async function openIn(profile, server) {
+  const browser = launch(profile), ask = connect(browser);
   const { targetId } = await ask("Target.createTarget", { url: "about:blank" });
   const { sessionId } = await ask("Target.attachToTarget", { targetId, flatten: true });
   const send = (method, params) => ask(method, params, sessionId);
@@ -99,6 +105,12 @@ export async function openTab() {
       }, label);
 
       await nextFrame();
+    },
+    // Kills the browser, and gives a tab in the one that's started next.
+    async crash() {
+      process.kill(-browser.pid, "SIGKILL");
+      await once(browser, "exit");
+      return openIn(profile, server);
     },
     async close() {
       server.close();
