@@ -23,18 +23,17 @@ for (const kind of ["robot", "tiger", "dragon", "ballerina", "pirate", "bee"]) {
   await tab.click(`Add the ${kind}`);
 }
 
-await tab.run(() => {
-  const book = JSON.parse(localStorage.book);
-  const dials = ["head", "eyes", "hat", "belly", "arms", "props", "hips", "kick", "feet"];
-  book.characters.forEach((character, who) => {
-    character.dials = Object.fromEntries(dials.map((dial, i) => [dial, (who + i) % 4 ? 10 : -10]));
-  });
+for (let who = 0; who < 12; who++) {
+  await tab.run((who) => document.querySelectorAll(".cast .tile")[who].click(), who);
+  for (let i = 0; i < 9; i++) {
+    await tab.run((i, setting) => {
+      const dial = document.querySelectorAll(".dial input")[i];
+      dial.value = setting;
+      for (const type of ["input", "change"]) dial.dispatchEvent(new Event(type, { bubbles: true }));
+    }, i, (who + i) % 4 ? 10 : -10);
+  }
+}
 
-  localStorage.book = JSON.stringify(book);
-});
-
-await tab.load();
-await tab.click("Make characters");
 const [neck, waist] = await tab.run(() => {
   return [...document.querySelectorAll(".measure")].map((it) => parseInt(it.textContent));
 });

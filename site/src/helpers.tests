@@ -31,7 +31,7 @@ pub fn odd_book(size: Int) -> Book {
 
 pub fn open_with(book: Book, room: Str) -> BrowserTab {
   tab = open_blank_tab()
-  tab.store(:local, "book", json.encode(book))
+  tab.store(:unsent, "book", json.encode(book))
   tab.visit("/")
   tab.click(room)
   tab

@@ -1,5 +1,5 @@
 import json
-import test_tabs { BrowserTab, css, open_tab, wait }
+import test_tabs { BrowserTab, css, open_blank_tab, open_tab, wait }
 import ./art/dials { Dials }
 import ./book/book { Book }
 import ./book/character { Character }
@@ -16,9 +16,20 @@ test "the book is still there after a reload" {
   expect cast(tab)[6] == "Buzzywig" and tab.value("Feet") == "9"
 }
 
+test "a book that an earlier release saved is opened, and changes to it are kept" {
+  tab = open_blank_tab()
+  tab.store(:local, "book", json.encode(odd_book(3)))
+  tab.visit("/")
+  tab.click("Make characters")
+  tab.type("Name", "Barnaby")
+  tab.reload()
+  tab.click("Make characters")
+  expect cast(tab) == ["Barnaby"] + odd_book(3).characters[1..].map(it => it.name.spelled())
+}
+
 test "a saved book that can't be read gives way to the sample" {
   tab = open_workshop()
-  tab.store(:local, "book", `{"characters":[]}`)
+  tab.store(:unsent, "book", `{"characters":[]}`)
   tab.reload()
   expect tab.texts(css(".count")) == ["Creature 74 of 216"]
 }
@@ -29,6 +40,8 @@ test "work goes on when the browser has no room to save it" {
   tab.type("Feet", "9")
   tab.type("Eyes", "4")
   expect tab.value("Feet") == "9" and tab.value("Eyes") == "4"
+  tab.click("Undo")
+  expect tab.value("Feet") == "9" and tab.value("Eyes") == "0" and tab.is_enabled("Undo")
 }
 
 // Drags the Eyes dial through some places, given as fractions of its length.
@@ -91,7 +104,7 @@ test "a dial that's dragged away and back leaves nothing to undo, and keeps what
 
 test "a tab that hasn't heard of another's work doesn't save over it" {
   tab = open_workshop()
-  tab.store(:local, "book", json.encode(odd_book(12)), is_heard: false)
+  tab.store(:unsent, "book", json.encode(odd_book(12)), is_heard: false)
   tab.type("Eyes", "4")
   expect cast(tab).size == 12 and tab.value("Eyes") == "4"
 }
@@ -120,7 +133,7 @@ fn carry_out(tab: BrowserTab, deed: Deed) {
 }
 
 fn saved_book(tab: BrowserTab) -> Book {
-  json.decode<Book>(tab.stored(:local, "book") else panic("nothing is saved"))
+  json.decode<Book>(tab.stored(:unsent, "book") else panic("nothing is saved"))
 }
 
 // What's saved once another tab has done some work, and this one has then done something.
@@ -131,7 +144,7 @@ fn after_both(deed: Deed, is_heard: Bool) -> Book {
   theirs.update(Character { ..theirs.characters[0], dials: Dials { feet: 7 } })
   theirs.add(theirs.newcomer(:bee, 0))
   theirs.dedication = "For Rosie"
-  tab.store(:local, "book", json.encode(theirs), is_heard: is_heard)
+  tab.store(:unsent, "book", json.encode(theirs), is_heard: is_heard)
   wait(1s)
 
   // A tab that has heard has nothing to undo or redo.

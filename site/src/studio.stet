@@ -12,8 +12,12 @@ import ./rules/layout { Band }
 import ./rules/names { Name }
 import ./rules/seams { Widths }
 
-// If another tab changes the book, undoing this one's steps would wipe out that work.
-live saved = storage.slot("book", Book.sample(), on.outside_change: forget_history())
+// Earlier releases kept the book here. It's only read, until the first save.
+live saved_earlier = storage.slot("book", Book.sample())
+
+// This area outlasts a crash. If another tab changes the book, undoing this one's steps would wipe
+// out that work.
+live saved = storage.slot("book", @saved_earlier.value, area: :unsent, on.outside_change: forget_history())
 pub live book = @saved.value
 
 var history = undo.History<Book>.new(max_steps: 200)
