@@ -17,7 +17,9 @@ live saved_earlier = storage.slot("book", Book.sample())
 
 // This area outlasts a crash. If another tab changes the book, undoing this one's steps would wipe
 // out that work.
-live saved = storage.slot("book", @saved_earlier.value, area: :unsent, on.outside_change: forget_history())
+live saved =
+  storage.slot("book", @saved_earlier.value, area: :unsent, on.outside_change: forget_history())
+
 pub live book = @saved.value
 
 var history = undo.History<Book>.new(max_steps: 200)

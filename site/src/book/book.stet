@@ -113,12 +113,23 @@ pub fn Book.remove(edit self, id: Int) {
 
   claim every it in old @characters { it.id == id or @characters.has(it) }
 
+  // The others keep their order.
+  claim @characters == old @characters or any gone in 0..old @characters.size {
+    @characters == (old @characters)[..gone] + (old @characters)[gone + 1..]
+  }
+
   at = @characters.find_where(it => it.id == id) else return
   if @can_remove() { @characters.remove(at) }
 }
 
 // Replaces the character that has the same id.
 pub fn Book.update(edit self, character: Character) {
+  claim if fails {
+    any it in old @characters {
+      it.id != character.id and it.name.spelled() == character.name.spelled()
+    }
+  }
+
   claim if fails { identical(self, old self) }
   claim @characters.size == old @characters.size
   claim if succeeds {
@@ -138,6 +149,10 @@ pub fn Book.update(edit self, character: Character) {
 pub fn Book.move(edit self, from: Int, to: Int) {
   require 0 <= from < @characters.size and 0 <= to < @characters.size
   claim is_permutation(@characters, old @characters) and @characters[to] == (old @characters)[from]
+
+  // The others keep their order.
+  claim @characters[..to] + @characters[to + 1..]
+    == (old @characters)[..from] + (old @characters)[from + 1..]
 
   character = @characters.remove(from)
   @characters.insert(to, character)

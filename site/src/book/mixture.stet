@@ -26,6 +26,10 @@ pub fn Mixture.turns(self, band: Band) -> edit Int {
 pub fn Mixture.position(self, band: Band, book: Book) -> Int {
   claim 0 <= result < book.characters.size
 
+  // Each strip goes by its own turns.
+  spec turned = if band == :head { @head } else if band == :middle { @middle } else { @legs }
+  claim if 0 <= turned < book.characters.size { result == turned }
+
   @turns(band).floor_mod(book.characters.size)
 }
 
