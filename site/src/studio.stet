@@ -12,7 +12,7 @@ import ./rules/layout { Band }
 import ./rules/names { Name }
 import ./rules/seams { Widths }
 
-// Earlier releases kept the book here. It's only read, until the first save.
+// Earlier releases kept the book here. It's never written, and stands in until the first save.
 live saved_earlier = storage.slot("book", Book.sample())
 
 // This area outlasts a crash. If another tab changes the book, undoing this one's steps would wipe
