@@ -1,7 +1,7 @@
 // Ways to read the page back, which its tests share.
 import json
 import random
-import test_tabs { BrowserTab, css, open_blank_tab, open_tab }
+import test_tabs { BrowserTab, css, open_tab }
 import ./art/species { Species }
 import ./book/book { Book }
 
@@ -30,9 +30,9 @@ pub fn odd_book(size: Int) -> Book {
 }
 
 pub fn open_with(book: Book, room: Str) -> BrowserTab {
-  tab = open_blank_tab()
+  tab = open_tab("/")
   tab.store(:unsent, "book", json.encode(book))
-  tab.visit("/")
+  tab.reload()
   tab.click(room)
   tab
 }
