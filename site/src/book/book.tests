@@ -1,3 +1,5 @@
+import ./mixture { Mixture }
+
 fn names_in(book: Book) -> List<Text> { book.characters.map(it => it.name.spelled()) }
 
 test "every kind has a name in three syllables" {
@@ -21,6 +23,24 @@ test "a newcomer is renamed if somebody has taken its name" {
   var book = Book.sample()
   book.update(Character { ..book.characters[0], name: Character(0, :bee).name })
   expect book.add(book.newcomer(:bee, 0))
+}
+
+test "the other six kinds keep their own names, and all 1,728 creatures are called differently" {
+  var book = Book.sample()
+  for kind in [Species.robot, :tiger, :dragon, :ballerina, :pirate, :bee] {
+    newcomer = book.newcomer(kind, 0)
+    expect newcomer.name.spelled() == kind.given_name and book.add(newcomer)
+  }
+
+  creatures = List.filled_by(1728, i => Mixture { head: i / 144, middle: i / 12, legs: i })
+  expect Set.of(creatures.map(it => it.name(book).spelled())).size == 1728
+}
+
+test "a robot isn't called Blee-po-tron in a book that has Ro-bo-tron" {
+  var book = Book.sample()
+  name = names.Name { head: "Ro", middle: "bo", legs: "tron" }
+  book.update(Character { ..book.characters[0], name })
+  expect book.newcomer(:robot, 0).name.legs != "tron"
 }
 
 test "two characters can't share a name" {
