@@ -71,6 +71,13 @@ pub fn Book.sample() -> Book {
 
 // Makes a character that could join the book. A second of its kind looks different from the first.
 pub fn Book.newcomer(self, species: Species, seed: u32) -> Character {
+  // The page never gives out a piece that somebody has on the same strip.
+  claim every it in @characters {
+    result.name.head != it.name.head
+      and result.name.middle != it.name.middle
+      and result.name.legs != it.name.legs
+  }
+
   var character = Character((@characters.map(it => it.id).max() else 0) + 1, species)
   has_relative = @characters.any(it => it.species == species)
   if has_relative { character.surprise(seed) }

@@ -1,3 +1,4 @@
+import ../rules/layout { Band }
 import ./mixture { Mixture }
 
 fn names_in(book: Book) -> List<Text> { book.characters.map(it => it.name.spelled()) }
@@ -7,6 +8,12 @@ test "every kind has a name in three syllables" {
   expect given.map(it => "{it.head}-{it.middle}-{it.legs}").join(" ")
     == "Ske-li-bop Bub-ble-glug Cluck-le-doo Blee-po-tron Rib-bi-ton He-xa-bel Grow-ly-paws"
       + " Squi-shy-pod Scor-chi-mus Twir-li-na Yo-ho-beard Buz-zy-wig"
+}
+
+test "no two kinds start with the same piece on a strip" {
+  band = Band.all[each(0..3)]
+  pieces = Species.all.map(kind => Character(0, kind).name.syllable(band))
+  expect Set.of(pieces).size == Species.all.size
 }
 
 test "newcomers are taken until the book is full" (kinds: [Species; 7], seed: u32) {
