@@ -25,7 +25,7 @@ pub table Species | label: Str  | coat: Coat | given_name: Str {
   tiger           | "Tiger"     | :marmalade | "Growlypaws"
   octopus         | "Octopus"   | :bubblegum | "Squishypod"
   dragon          | "Dragon"    | :tomato    | "Scorchimus"
-  ballerina       | "Ballerina" | :bubblegum | "Twirlina"
+  ballerina       | "Ballerina" | :bubblegum | "Twirlarina"
   pirate          | "Pirate"    | :tomato    | "Yohobeard"
   bee             | "Bee"       | :custard   | "Buzzywig"
 }

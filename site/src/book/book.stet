@@ -81,7 +81,7 @@ pub fn Book.newcomer(self, species: Species, seed: u32) -> Character {
   var character = Character((@characters.map(it => it.id).max() else 0) + 1, species)
   has_relative = @characters.any(it => it.species == species)
   if has_relative { character.surprise(seed) }
-  if has_relative or @characters.any(it => it.name.spelled() == character.name.spelled()) {
+  if has_relative or @characters.any(it => it.name.overlaps(character.name)) {
     character.name = @invent_name(seed)
   }
 

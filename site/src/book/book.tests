@@ -7,7 +7,7 @@ test "every kind has a name in three syllables" {
   given = Species.all.map(kind => Character(0, kind).name)
   expect given.map(it => "{it.head}-{it.middle}-{it.legs}").join(" ")
     == "Ske-li-bop Bub-ble-glug Cluck-le-doo Blee-po-tron Rib-bi-ton He-xa-bel Grow-ly-paws"
-      + " Squi-shy-pod Scor-chi-mus Twir-li-na Yo-ho-beard Buz-zy-wig"
+      + " Squi-shy-pod Scor-chi-mus Twir-la-rina Yo-ho-beard Buz-zy-wig"
 }
 
 test "no two kinds start with the same piece on a strip" {
@@ -30,6 +30,13 @@ test "a newcomer is renamed if somebody has taken its name" {
   var book = Book.sample()
   book.update(Character { ..book.characters[0], name: Character(0, :bee).name })
   expect book.add(book.newcomer(:bee, 0))
+}
+
+test "a newcomer is renamed if somebody has its name with other cuts" {
+  var book = Book.sample()
+  name = names.Name { head: "Twi", middle: "rlari", legs: "na" }
+  book.update(Character { ..book.characters[0], name })
+  expect book.add(book.newcomer(:ballerina, 0))
 }
 
 test "the other six kinds keep their own names, and all 1,728 creatures are called differently" {
@@ -96,4 +103,12 @@ test "a saved book still loads if a piece of a name starts with one of the rarer
   saved = json.encode(Book.sample())
     .replace(`"head":"Ske","middle":"li","legs":"bop"`, `"head":"Mih","middle":"ăiță","legs":"ýa"`)
   expect json.try_decode<Book>(saved)?.characters[0].name.spelled() == "Mihăițăýa"
+}
+
+test "a saved book still loads with both Skelibop and Twirlina in it" {
+  var book = Book.sample()
+  book.add(book.newcomer(:ballerina, 0))
+  saved = json.encode(book).replace(`"middle":"la","legs":"rina"`, `"middle":"li","legs":"na"`)
+  loaded = names_in(json.decode<Book>(saved))
+  expect loaded[0] == "Skelibop" and loaded[6] == "Twirlina"
 }

@@ -39,6 +39,11 @@ pub fn Name.syllable(self, band: Band) -> Text {
   }
 }
 
+// Whether they have the same piece on some strip, or are one word that's cut in different places.
+pub fn Name.overlaps(self, other: Name) -> Bool {
+  @spelled() == other.spelled() or Band.all.any(band => @syllable(band) == other.syllable(band))
+}
+
 pub table NameProblem | advice: Str {
   blank               | "Every character needs a name."
   not_one_word        | "Use one word, with only letters in it."
