@@ -1,6 +1,7 @@
 // What she's told and offered when the saved book can't be read.
-import test_tabs { BrowserTab, css }
-import ./helpers { cast, open_workshop }
+import json
+import test_tabs { BrowserTab, TabStorageArea, css, open_tab }
+import ./helpers { cast, odd_book, open_workshop }
 
 with test_tabs
 
@@ -27,4 +28,37 @@ test "a book with a dial at 11 is reported and offered as it was stored, on ever
     expect cast(tab)[0] == "Skelibop" and notices(tab) == [showing_sample]
     expect rescued(tab) == damaged
   }
+}
+
+fn open_stored(area: TabStorageArea, text: Str) -> BrowserTab {
+  tab = open_tab("/")
+  tab.store(area, "book", text, is_heard: false)
+  tab.reload()
+  tab
+}
+
+// Earlier releases saved in :local.
+test "whatever is stored, and wherever, she gets either her book or a message and all its text" {
+  set_time_limit(120s)
+  area = each(TabStorageArea.unsent, :local)
+  whole = json.encode(odd_book(2))
+  text = each(
+    whole,
+    "",
+    "null",
+    whole.first_chars(200),
+    "\u{feff} Zoë’s 🎂\r\n\u{0}{whole}\n",
+    whole.replace(`"coat":"`, `"coat":"x`),
+    whole.replace(`"id":`, `"id":0,"was":`),
+  )
+
+  tab = open_stored(area, text)
+  if text == whole {
+    expect notices(tab) == [] and tab.texts(css(".count")) == ["Creature 2 of 8"]
+  } else {
+    expect notices(tab) == [showing_sample] and tab.texts(css(".count")) == ["Creature 74 of 216"]
+    expect rescued(tab) == text
+  }
+
+  expect tab.stored(area, "book") == text
 }
