@@ -5,6 +5,7 @@ import widgets/toasts
 import ./studio
 import ./views/flip { FlipThrough }
 import ./views/printing { Printing }
+import ./views/rescue { UnreadNotice }
 import ./views/workshop { Workshop }
 
 table Room | label: Str {
@@ -37,6 +38,7 @@ view Page() {
       </tabs.Tabs>
     </header>
     <main>
+      <UnreadNotice/>
       <tabs.Panel id="rooms">
         match @room {
           :flip => <FlipThrough/>

@@ -1,6 +1,6 @@
 // What she's told and offered when the saved book can't be read.
 import json
-import test_tabs { BrowserTab, TabStorageArea, css, open_tab }
+import test_tabs { BrowserTab, TabStorageArea, css, open_tab, wait }
 import ./helpers { cast, odd_book, open_workshop }
 
 with test_tabs
@@ -61,4 +61,48 @@ test "whatever is stored, and wherever, she gets either her book or a message an
   }
 
   expect tab.stored(area, "book") == text
+}
+
+test "the message stays until the book is changed, even if that can't be saved" {
+  set_time_limit(120s)
+  (area, is_full) = (each(TabStorageArea.unsent, :local), each(false, true))
+  tab = open_stored(area, "damaged")
+  tab.set_storage_full(is_full)
+
+  // The skeleton is that color already, and that name is refused.
+  for label in ["Mix them up", "Make characters", "Midnight"] { tab.click(label) }
+  tab.type("Name", "???")
+  wait(1m)
+  expect notices(tab) == [showing_sample] and rescued(tab) == "damaged"
+  tab.click("Pea")
+  expect notices(tab) == []
+  tab.reload()
+  expect notices(tab).size == if is_full { 1 } else { 0 }
+}
+
+test "a message that's dismissed stays away and the text is kept, but new damage is reported" {
+  tab = open_stored(:unsent, "damaged")
+  tab.click("Dismiss")
+  expect notices(tab) == []
+  tab.reload()
+  expect notices(tab) == [] and tab.stored(:unsent, "book") == "damaged"
+  tab.store(:unsent, "book", "damaged again")
+  wait(1s)
+  expect notices(tab) == [showing_sample] and rescued(tab) == "damaged again"
+}
+
+test "the same damage is reported again, if it comes to a book that she has made since" {
+  tab = open_stored(:unsent, "")
+  for label in ["Dismiss", "Make characters", "Pea"] { tab.click(label) }
+  tab.store(:unsent, "book", "", is_heard: false)
+  tab.reload()
+  expect notices(tab) == [showing_sample]
+}
+
+test "a book from an earlier release stands in for an unread one, and isn't called the sample" {
+  tab = open_stored(:local, json.encode(odd_book(2)))
+  tab.store(:unsent, "book", "damaged")
+  tab.reload()
+  expect notices(tab) == ["Your saved book couldn’t be read, so this is an earlier version of it."]
+  expect tab.texts(css(".count")) == ["Creature 2 of 8"] and rescued(tab) == "damaged"
 }

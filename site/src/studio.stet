@@ -22,6 +22,25 @@ live saved =
 
 pub live book = @saved.value
 
+// These read the same two places, for when what's there isn't a book.
+live stored_earlier = storage.slot("book", "", from_text: as_stored)
+live stored = storage.slot("book", "", from_text: as_stored, area: :unsent)
+
+fn as_stored(text: Str) -> Text? { text }
+
+// What's saved in place of the book that's shown, if that couldn't be read.
+pub live unread_text: Text? = if @saved.found is not none {
+  none
+} else if @saved.is_unreadable {
+  @stored.found
+} else if @saved_earlier.is_unreadable {
+  @stored_earlier.found
+} else {
+  none
+}
+
+pub live is_earlier_version = @saved.found is none and @saved_earlier.found is not none
+
 var history = undo.History<Book>.new(max_steps: 200)
 pub live can_undo = @has_open_step or @history.can_undo()
 pub live can_redo = not @has_open_step and @history.can_redo()
@@ -65,6 +84,14 @@ pub fn choose(id: Int) {
 pub fn change<E>(make_change: pure fn(edit Book) fails E, control: Text? = none) fails E {
   if control != @gesture?.control { end_gesture() }
   shown = copy @book
+
+  // Only a real change may put the stand-in in the place of an unread book.
+  if @unread_text is not none {
+    var trial = copy shown
+    make_change(edit trial)
+    if trial == shown { return }
+  }
+
   before = @saved.change(it => {
     newest = copy it
     make_change(edit it)
