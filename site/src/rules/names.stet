@@ -30,6 +30,7 @@ fn may_start_a_link(letters: [Char]) -> Bool {
 pub data Name is Json { head: Opening, middle: Link, legs: Link }
 
 pub fn Name.spelled(self) -> Text { @head + @middle + @legs }
+pub fn Name.hyphenated(self) -> Text { @head + "-" + @middle + "-" + @legs }
 
 pub fn Name.syllable(self, band: Band) -> Text {
   match band {
@@ -44,34 +45,74 @@ pub fn Name.overlaps(self, other: Name) -> Bool {
   @spelled() == other.spelled() or Band.all.any(band => @syllable(band) == other.syllable(band))
 }
 
-pub table NameProblem | advice: Str {
-  blank               | "Every character needs a name."
-  not_one_word        | "Use one word, with only letters in it."
-  too_long            | "Use 15 letters or fewer."
-  no_room             | "That leaves no room for an ending. Use fewer letters."
-  no_vowel            | "A name needs an a, e, i, o, u or y."
-  taken               | "Another character already has that name."
+pub table NameProblem     | advice: Str {
+  blank                   | "Every character needs a name."
+  not_one_word            | "Use one word, with only letters in it."
+  too_long                | "Use 15 letters or fewer."
+  no_room                 | "That leaves no room for an ending. Use fewer letters."
+  no_vowel                | "A name needs an a, e, i, o, u or y."
+  third_hyphen            | "Use two hyphens at most."
+  empty_piece             | "That leaves an empty piece. A hyphen goes between two letters."
+  piece_has_no_vowel      | "Each piece needs an a, e, i, o, u or y."
+  piece_starts_with_vowel | "A piece after a hyphen needs to start with a consonant."
+  taken                   | "Another character already has that name."
 }
 
-// Makes a name of what someone typed. If that has fewer than three syllables, it borrows the rest
-// from `spare`, so Tom may become Tombadoo. If that would be too long, it gets a short ending.
+// Makes a name of what someone typed, which is cut at its hyphens if it has any. If that gives
+// fewer than three pieces, it borrows the rest from `spare`, so Tom may become Tombadoo. If that
+// would be too long, it gets a short ending.
 pub fn from_typed(typed: Str, spare: Name) -> Name {
   // No name comes of this that would be too long to type.
   claim if succeeds { result.spelled().char_count() <= max_letters }
 
-  letters = unicode.nfc(unicode.trim(typed)).char_list()
-  if letters.is_empty() { fail NameProblem.blank }
+  // With hyphens, the pieces are just what was typed between them, but for its capitals.
+  spec tidied = capitalized(unicode.nfc(unicode.trim(typed)).char_list())
+  claim if succeeds and tidied.has('-') {
+    result.hyphenated() == tidied
+      or (result.head + "-" + result.middle == tidied
+        and (result.legs == spare.legs or result.legs == "do"))
+  }
+
+  written = unicode.nfc(unicode.trim(typed)).char_list()
+  letters = written.filter(it => it != '-')
+  if written.is_empty() { fail NameProblem.blank }
   if not letters.all(unicode.is_letter) { fail NameProblem.not_one_word }
   if letters.size > max_letters { fail NameProblem.too_long }
 
-  word = capitalized(letters)
-  head = Opening.of(word) else fail NameProblem.no_vowel
-  for lender in [spare, Name { head, middle: "ba", legs: "do" }] {
-    name = split(word) else in_two(word, lender.legs) else Name { ..lender, head }
+  word = capitalized(written)
+  for lender in [spare, Name { ..spare, middle: "ba", legs: "do" }] {
+    name = if word.has('-') { at_hyphens(word, lender.legs) } else { by_spelling(word, lender) }
     if name.spelled().char_count() <= max_letters { return name }
   }
 
   fail NameProblem.no_room
+}
+
+fn at_hyphens(word: Str, spare_legs: Link) -> Name {
+  claim if succeeds { not (result.head.has('-') or result.middle.has('-')) }
+
+  (head, some(rest)) = word.cut('-') else panic("the word has a hyphen")
+  (middle, legs) = rest.cut('-')
+  if legs is some(it) and it.has('-') { fail NameProblem.third_hyphen }
+  if head == "" or middle == "" or legs == "" { fail NameProblem.empty_piece }
+  Name {
+    head: Opening.of(head) else fail NameProblem.piece_has_no_vowel,
+    middle: typed_link(middle),
+    legs: if legs is some(it) { typed_link(it) } else { spare_legs },
+  }
+}
+
+// A Link may start with one of the rarer vowels, but a new piece may not.
+fn typed_link(piece: Str) -> Link {
+  claim if succeeds { result == piece and not is_vowel_at(result.char_list(), 0) }
+
+  if is_vowel_at(piece.char_list(), 0) { fail NameProblem.piece_starts_with_vowel }
+  Link.of(piece) else fail NameProblem.piece_has_no_vowel
+}
+
+fn by_spelling(word: Str, lender: Name) -> Name {
+  head = Opening.of(word) else fail NameProblem.no_vowel
+  split(word) else in_two(word, lender.legs) else Name { ..lender, head }
 }
 
 // Returns none if the word has fewer than three syllables.

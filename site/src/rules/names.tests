@@ -33,6 +33,37 @@ test in_three {
   "Schwartzschild"   => "no_room"
 }
 
+test "hyphens say where a name is cut, and it's cut nowhere else" {
+  for (typed, expected) in [
+    ("Jane-li-bop", "Jane-li-bop"),
+    ("Jane", "Ja-ne-doo"),
+    (" char-lotte ", "Char-lotte-doo"),
+    ("Mary-Jane", "Mary-jane-doo"),
+    ("ALEXANDRA-JO", "Alexandra-jo-doo"),
+    ("Zoe\u{308}-ma-ya", "Zoë-ma-ya"),
+    ("Hip-popo-tamusses", "Hip-popo-tamusses"),
+    ("Hipp-popo-tamusses", "too_long"),
+    ("Hippopo-tamus", "Hippopo-tamus-doo"),
+    ("Hippopo-tamuss", "Hippopo-tamuss-do"),
+    ("Hippopo-tamusse", "no_room"),
+    ("Chlo-e", "piece_starts_with_vowel"),
+    ("Ma-ri-a", "piece_starts_with_vowel"),
+    ("Ka-yla", "piece_starts_with_vowel"),
+    ("Ja-n-bop", "piece_has_no_vowel"),
+    ("J-na", "piece_has_no_vowel"),
+    ("Ja-ne-t", "piece_has_no_vowel"),
+    ("Ja--ne", "empty_piece"),
+    ("Jane-", "empty_piece"),
+    ("-Jane", "empty_piece"),
+    ("Ja-ne-", "empty_piece"),
+    ("-", "empty_piece"),
+    ("Ba-na-na-rama", "third_hyphen"),
+    ("Mary - Jane", "not_one_word"),
+  ] {
+    expect in_three(typed) == expected
+  }
+}
+
 test "a vowel with an accent is still a vowel" {
   expect in_three("Ngọc") == "Ngọc-ba-doo"
   expect in_three("Phương") == "Phương-ba-doo"
@@ -67,6 +98,19 @@ test "every Latin letter is split as a vowel or a consonant, however its accent 
   }
 }
 
+test "any Latin consonant may follow a hyphen, and no vowel may" {
+  for vowel in latin_vowels.chars {
+    for typed in ["Ba-{vowel}da-ma", "Ba-da-{vowel}ma"] {
+      expect in_three(typed) == "piece_starts_with_vowel"
+    }
+  }
+
+  for consonant in latin_consonants.chars {
+    typed = "Ba-{consonant}o-{consonant}u"
+    expect in_three(typed) == typed
+  }
+}
+
 type Letter = a | e | y | b | r | h
 
 test "a name keeps every letter that was typed, in order" (letters: List<Letter>) {
@@ -86,6 +130,36 @@ test "a name keeps every letter that was typed, in order" (letters: List<Letter>
   expect name.spelled().lower_ascii().starts_with(typed)
 }
 
+// With only these letters, a piece has a vowel just if it has an a, an e or a y.
+fn can_be_said(piece: Str) -> Bool { piece.has('a') or piece.has('e') or piece.has('y') }
+
+fn can_follow(piece: Str) -> Bool {
+  can_be_said(piece) and ["b", "r", "h", "ya", "ye"].any(start => piece.starts_with(start))
+}
+
+test "wherever hyphens are put in a word, it's cut just there or refused" (letters: [Letter; 7]) {
+  word = letters.map(letter => letter.name).join("")
+  for first in 0..=7 {
+    (head, rest) = (word[..first], word[first..])
+    in_two = in_three("{head}-{rest}").lower_ascii()
+    expect if can_be_said(head) and can_follow(rest) {
+      in_two == "{head}-{rest}-doo"
+    } else {
+      in_two.contains("piece")
+    }
+
+    for second in first..=7 {
+      (middle, legs) = (word[first..second], word[second..])
+      typed = "{head}-{middle}-{legs}"
+      expect if can_be_said(head) and can_follow(middle) and can_follow(legs) {
+        in_three(typed).lower_ascii() == typed
+      } else {
+        in_three(typed).contains("piece")
+      }
+    }
+  }
+}
+
 test "whatever a character was called before, its new name can be typed again" (
   attempts: List<List<Letter>>,
 ) {
@@ -93,6 +167,7 @@ test "whatever a character was called before, its new name can be typed again" (
   for letters in attempts {
     name = from_typed(letters.map(letter => letter.name).join(""), name) catch _ { continue }
     expect from_typed(name.spelled(), spare).spelled() == name.spelled()
+    expect from_typed(name.hyphenated(), spare) == name
   }
 }
 
