@@ -73,7 +73,7 @@ test "undo brings back a character that was taken out, in its place and on the b
   tab.click("Cluckledoo")
   tab.click("Take out of the book")
   tab.click("Undo")
-  expect cast(tab)[2] == "Cluckledoo" and tab.value("Name") == "Cluckledoo"
+  expect cast(tab)[2] == "Cluckledoo" and tab.value("Name") == "Cluck-le-doo"
 }
 
 test "visiting the name field isn't a step to undo" {
@@ -173,7 +173,7 @@ test "what's been typed in any field is kept, however the field is left" {
 
   for i, leaving in Leaving.all {
     var tab = open_tab("/")
-    typed = ["Barnaby", "Tabitha", "Dorothy"][i]
+    typed = ["Bar-na-by", "Ta-bi-tha", "Do-ro-thy"][i]
     tab.click(room)
     tab.type(field, typed)
     match leaving {

@@ -1,5 +1,6 @@
 .naming { display: grid; grid-template-columns: minmax(0, 1fr) auto; gap: 0.4rem }
 .naming label { grid-column: 1 / -1; font-weight: 600 }
+.naming > small { grid-column: 1 / -1 }
 .naming p {
   grid-column: 1 / -1;
   display: flex;

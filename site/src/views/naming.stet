@@ -61,9 +61,9 @@ pub view NameField(character: Character) {
       id="name"
       autocomplete="off"
       spellcheck="false"
-      aria-describedby="name-reading"
+      aria-describedby="name-hint name-reading"
       aria-invalid={@reading is :refused(_)}
-      value={@draft?.typed else @name.spelled()}
+      value={@draft?.typed else @name.hyphenated()}
       on.input={retype(value)}
       on.blur={finish()}
       on.keydown.enter={finish()}
@@ -72,6 +72,7 @@ pub view NameField(character: Character) {
     <button on.click={studio.rename(character.id, studio.book.invent_name(studio.new_seed()))}>
       <Icon name={icons.sparkles}/>"Invent"
     </button>
+    <small id="name-hint" class="muted">"Hyphens say where the name is cut."</small>
     <p id="name-reading" role="status">
       match @reading {
         :usable(usable) => for band in Band.all key band { <span>{usable.syllable(band)}</span> }
