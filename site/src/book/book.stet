@@ -44,7 +44,7 @@ pub fn Book.is_full(self) -> Bool { @characters.size == max_characters }
 pub fn Book.can_remove(self) -> Bool { @characters.size > min_characters }
 
 // Returns none if these characters wouldn't make a book.
-fn Book.of(take characters: List<Character>) -> Book? {
+pub fn Book.of(take characters: List<Character>) -> Book? {
   if not (min_characters <= characters.size <= max_characters) { return none }
   for later in 0..characters.size {
     if not characters[..later].all(it => are_different(it, characters[later])) { return none }
@@ -78,7 +78,7 @@ pub fn Book.newcomer(self, species: Species, seed: u32) -> Character {
       and result.name.legs != it.name.legs
   }
 
-  var character = Character((@characters.map(it => it.id).max() else 0) + 1, species)
+  var character = Character(@unused_id(), species)
   has_relative = @characters.any(it => it.species == species)
   if has_relative { character.surprise(seed) }
   if has_relative or @characters.any(it => it.name.overlaps(character.name)) {
@@ -86,6 +86,13 @@ pub fn Book.newcomer(self, species: Species, seed: u32) -> Character {
   }
 
   character
+}
+
+// A file can bring in any id, even the highest that there is.
+fn Book.unused_id(self) -> Int {
+  var id = (@characters.map(it => it.id).max() else 0).checked_add(1) else 0
+  while @find(id) is not none { id += 1 }
+  id
 }
 
 pub fn Book.invent_name(self, seed: u32) -> names.Name {

@@ -45,6 +45,20 @@ pub fn Name.overlaps(self, other: Name) -> Bool {
   @spelled() == other.spelled() or Band.all.any(band => @syllable(band) == other.syllable(band))
 }
 
+// Whether today's rules allow it.
+pub fn Name.can_be_typed(self) -> Bool {
+  (from_typed(@hyphenated(), self) catch _ { return false }) == self
+}
+
+// Every release has made names of letters alone, with a capital only at the start, and with no
+// piece that's longer than a typed name.
+pub fn Name.is_a_word(self) -> Bool {
+  letters = @spelled().char_list()
+  letters.all(unicode.is_letter)
+    and capitalized(letters) == @spelled()
+    and Band.all.all(band => @syllable(band).char_count() <= max_letters)
+}
+
 pub table NameProblem     | advice: Str {
   blank                   | "Every character needs a name."
   not_one_word            | "Use one word, with only letters in it."

@@ -111,6 +111,18 @@ test "any Latin consonant may follow a hyphen, and no vowel may" {
   }
 }
 
+test "any letter, in any alphabet, leaves a name that counts as a word" {
+  set_time_limit(120s)
+  for code in 0..0x20000 {
+    letter = Char.of(code) else continue
+
+    // The others are never changed.
+    if unicode.upper_char(letter) == unicode.lower_char(letter) { continue }
+    name = from_typed("{letter}a-ba{letter}", spare) catch :not_one_word { continue }
+    expect name.is_a_word()
+  }
+}
+
 type Letter = a | e | y | b | r | h
 
 test "a name keeps every letter that was typed, in order" (letters: List<Letter>) {

@@ -1,0 +1,61 @@
+// A copy of the book in a file, to keep or to take to another browser.
+import json { Json }
+import ../art/dials { Dial }
+import ../rules/names { Name }
+import ./book { Book, CoverLine }
+import ./character { Character }
+
+// It's laid out as the saved book is, so the text of an unread one can be mended and opened.
+data Contents {
+  title: CoverLine,
+  dedication: CoverLine,
+  characters: List<Character>,
+  // Earlier releases made some names that can't be typed today, and their books must be copied too.
+  // Any such name that isn't listed here was put in by something else.
+  older_names: List<Name> = [],
+}
+
+Contents is Json { is_saved = true }
+
+pub fn write(book: Book) -> Text {
+  json.encode(Contents {
+    title: book.title,
+    dedication: book.dedication,
+    characters: book.characters,
+    older_names: book.characters.map(it => it.name).filter(it => not it.can_be_typed()),
+  })
+}
+
+// Returns none unless the text is a whole book that keeps the rules.
+pub fn read(text: Str) -> Book? {
+  claim if result is some(book) {
+    every it in book.characters { it.name.is_a_word() }
+  }
+
+  contents = try json.try_decode<Contents>(text)
+  var book = try Book.of(contents.characters)
+  book.title = contents.title
+  book.dedication = contents.dedication
+  has_good_names = book.characters.all(it => {
+    it.name.is_a_word() and (it.name.can_be_typed() or contents.older_names.has(it.name))
+  })
+
+  if has_good_names and has_every_dial(text) { book } else { none }
+}
+
+// A dial that's left out would be read as 0.
+fn has_every_dial(text: Str) -> Bool {
+  json.parse(text).at("characters").items().list().all(character => {
+    Dial.all.all(dial => character.at("dials").at(dial.name).has_value())
+  }) catch _ {
+    false
+  }
+}
+
+pub proof fn never_opens_as_another_book(book: Book) {
+  claim if read(write(book)) is some(opened) { opened == book }
+}
+
+pub fn file_name(book: Book) -> Text {
+  "{if book.title.is_blank() { "Untitled book" } else { book.title.trim() }}.json"
+}
