@@ -20,7 +20,8 @@ html, body { background: var(--table) }
   gap: 0.5rem 2rem;
   padding: 1rem 0 1.5rem;
 }
-.masthead h1 { margin: 0 auto 0 0; font-size: 1.7rem }
+.masthead .heading { margin-right: auto }
+.masthead h1 { margin: 0 0 0.4rem; font-size: 1.7rem }
 
 .masthead [role="tablist"] {
   gap: 0.2rem;

@@ -1,8 +1,10 @@
 import browser
 import icons { Icon }
+import widgets/dialog
 import widgets/tabs
 import widgets/toasts
 import ./studio
+import ./views/copying { CopyButtons }
 import ./views/flip { FlipThrough }
 import ./views/printing { Printing }
 import ./views/rescue { UnreadNotice }
@@ -25,8 +27,11 @@ task show_sheets_for_printing {
 view Page() {
   <div class="app">
     <header class="masthead screen-only">
-      <h1>"The Mixed-Up Creature Book"</h1>
-      if @room != :flip { <UndoButtons/> }
+      <div class="heading">
+        <h1>"The Mixed-Up Creature Book"</h1>
+        <CopyButtons/>
+      </div>
+      if @room != :flip or copying.has_opened_a_copy { <UndoButtons/> }
       <tabs.Tabs
         id="rooms"
         aria-label="What to do"
@@ -47,6 +52,7 @@ view Page() {
         }
       </tabs.Panel>
     </main>
+    <dialog.ConfirmDialog/>
     <toasts.ToastList class="screen-only"/>
   </div>
 }

@@ -10,6 +10,11 @@ test "every room fits a phone" {
   for name in ["Flip through", "Make characters", "Print and fold"] {
     tab.click(name)
     expect not tab.overflows_horizontally(css("html"))
+
+    // These are on the first screen.
+    for label in ["Save a copy", "Open a copy"] {
+      expect 0.0 < tab.bounding_box(css("button", text: label)).y < 100.0
+    }
   }
 }
 

@@ -153,6 +153,11 @@ pub fn remove(id: Int) {
   choose(@book.characters[min(at, @book.characters.size - 1)].id)
 }
 
+pub fn replace_book(opened: Book) {
+  change(it => it = copy opened)
+  choose(opened.characters[0].id)
+}
+
 pub fn undo_step() {
   end_gesture()
   var earlier = copy @book

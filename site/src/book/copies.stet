@@ -43,13 +43,13 @@ pub fn read(text: Str) -> Book? {
   if has_good_names and has_every_dial(text) { book } else { none }
 }
 
-// A dial that's left out would be read as 0.
+// A Character reads a dial that's left out as 0, so these see which ones the text really has.
+data WrittenCharacter is Json { dials: Map<Text, Int> }
+data WrittenBook is Json { characters: List<WrittenCharacter> }
+
 fn has_every_dial(text: Str) -> Bool {
-  json.parse(text).at("characters").items().list().all(character => {
-    Dial.all.all(dial => character.at("dials").at(dial.name).has_value())
-  }) catch _ {
-    false
-  }
+  written = json.try_decode<WrittenBook>(text) else return false
+  written.characters.all(it => Dial.all.all(dial => it.dials.has(dial.name)))
 }
 
 pub proof fn never_opens_as_another_book(book: Book) {

@@ -30,9 +30,9 @@ pub view NameField(character: Character) {
   live before = @draft?.before else @name
   live outcome = if @reading is :usable(usable) { usable } else { @before }
 
-  // Undo, Invent and other tabs change the name too.
+  // Undo, Invent, copies and other tabs change the name too, or free one that was refused.
   task follow_name {
-    restart on @name
+    restart on @name, @outcome
 
     if @name != @outcome { @draft = none }
   }
@@ -45,7 +45,6 @@ pub view NameField(character: Character) {
   }
 
   fn finish() {
-    if @outcome != @name { save(@outcome) }
     studio.end_gesture()
     if @reading is :usable(_) { @draft = none }
   }

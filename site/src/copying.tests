@@ -1,0 +1,142 @@
+import json
+import test_tabs { BoundingBox, BrowserTab, TestFile, css, open_tab, role, wait }
+import ./book/book { Book }
+import ./book/character { Character }
+import ./book/copies
+import ./helpers { add, cast, odd_book, open_workshop }
+
+with test_tabs
+
+const refusal =
+  "That file isn’t a whole copy of a book, so it wasn’t opened. Your book hasn’t changed."
+
+fn choose_file(tab: BrowserTab, contents: [u8]) {
+  tab.add_file("chosen.json", "application/json", contents)
+  tab.type("Open a copy", "chosen.json")
+  wait(1s)
+}
+
+fn open_copy(tab: BrowserTab, contents: [u8]) {
+  choose_file(tab, contents)
+  tab.click("Replace my book")
+}
+
+fn save_copy(tab: BrowserTab) -> TestFile {
+  tab.click("Save a copy")
+  wait(1s)
+  tab.downloads().last() else panic("nothing was saved")
+}
+
+fn book_in(tab: BrowserTab) -> Book { json.decode<Book>(save_copy(tab).body) }
+
+// All the lettering on the sheets, and where every part is.
+fn sheets(tab: BrowserTab) -> (List<Text>, List<BoundingBox>) {
+  tab.set_printing(true)
+  (tab.texts(css(".sheets text")), tab.bounding_boxes(css(".sheets .drawing")))
+}
+
+test "a copy gives the same book and sheets in another browser, as one step that's saved" {
+  set_time_limit(300s)
+  home = open_workshop()
+  home.type("Name", "Jane-li-bop")
+  add(home, "bee")
+  home.drag("Buzzywig", "Janelibop")
+  home.type("Feet", "9")
+  for label in ["Print and fold", "Both sides, flipped on the long edge"] { home.click(label) }
+  home.type("Title", "Zoë’s Odd Bods")
+  file = save_copy(home)
+  expect home.downloads().size == 1 and file.name == "Zoë’s Odd Bods.json"
+
+  away = open_tab("/", browser: "another")
+  open_copy(away, file.body)
+  away.click("Undo")
+  expect book_in(away) == Book.sample() and away.is_disabled("Undo")
+  away.click("Redo")
+  away.reload()
+  away.click("Make characters")
+  expect cast(away).size == 7 and cast(away)[..2] == ["Buzzywig", "Janelibop"]
+  away.click("Buzzywig")
+  expect away.value("Feet") == "9" and away.stored(:unsent, "book") == home.stored(:unsent, "book")
+
+  // The choice of printer stayed at home.
+  away.click("Print and fold")
+  expect away.is_checked("One side only")
+  away.click("Both sides, flipped on the long edge")
+  expect sheets(away) == sheets(home) and sheets(home).0.has("Jane-")
+}
+
+// The sample's copy, with these characters in place of its own.
+fn copy_with(characters: List<Character>) -> Text {
+  copies.write(Book.sample())
+    .replace(json.encode(Book.sample().characters), json.encode(characters))
+}
+
+test "a file that's refused or turned down changes nothing, and Redo still works" {
+  set_time_limit(120s)
+  tab = open_workshop()
+  for label in ["Cluckledoo", "Take out of the book", "Undo"] { tab.click(label) }
+  twelve = odd_book(12).characters
+  good = copy_with(twelve)
+  photograph: List<u8> = [0xff, 0xd8, 0xff, 0xe0, 0, 0x10, 'J', 'F', 'I', 'F', 0]
+  texts = [
+    "",
+    good.first_bytes(good.size / 2),
+    copy_with(twelve[..1]),
+    copy_with(twelve + [odd_book(12).newcomer(:hen, 0)]),
+    copies.write(Book.sample()).replace(`"kick":3`, `"kick":11`),
+    copy_with([twelve[0], Character { ..twelve[1], name: twelve[0].name }]),
+  ]
+
+  for contents in [photograph] + texts.map(it => it.bytes.list()) {
+    choose_file(tab, contents)
+    expect tab.is_visible(refusal) and not tab.is_visible("Replace my book")
+    wait(20s)
+    expect not tab.is_visible(refusal)
+  }
+
+  choose_file(tab, good)
+  tab.click("Keep my book")
+  choose_file(tab, good)
+  expect tab.is_visible("Replace my book")
+  tab.press("escape")
+  expect book_in(tab) == Book.sample() and tab.is_disabled("Undo")
+  tab.click("Redo")
+  expect cast(tab) == ["Skelibop", "Bubbleglug", "Ribbiton", "Hexabel", "Squishypod"]
+}
+
+test "Undo brings back what another tab did while she was being asked" {
+  (first, second) = (open_workshop(), open_workshop())
+  choose_file(first, copies.write(odd_book(2)))
+  second.type("Name", "Barnaby")
+  wait(1s)
+  first.click("Replace my book")
+  wait(1s)
+  expect book_in(second) == odd_book(2) and second.is_disabled("Undo")
+  first.click("Undo")
+  expect cast(first)[0] == "Barnaby"
+}
+
+test "a name that was refused doesn't stay in the field once the copy leaves it free" {
+  var book = Book.sample()
+  book.remove(1)
+  tab = open_workshop()
+  tab.type("Name", "Bubbleglug")
+  open_copy(tab, copies.write(book))
+  expect tab.value("Name") == "Ske-li-bop" and book_in(tab) == book
+}
+
+test "the text of an unread book opens once it's mended, and the message goes" {
+  tab = open_workshop()
+  tab.store(:unsent, "book", json.encode(odd_book(2)).replace("coat", "goat"))
+  tab.reload()
+  tab.click("Save the unread text")
+  open_copy(tab, tab.downloads()[0].text().replace("goat", "coat"))
+  expect book_in(tab) == odd_book(2) and not tab.is_visible("Save the unread text")
+}
+
+test "a copy with the highest id that there is can be added to" {
+  tab = open_workshop()
+  open_copy(tab, copies.write(Book.sample()).replace(`"id":0`, "\"id\":{Int.max_value()}"))
+  add(tab, "bee")
+  expect cast(tab)[6] == "Buzzywig" and tab.value("Name") == "Buz-zy-wig"
+}

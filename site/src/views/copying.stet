@@ -1,0 +1,54 @@
+// Saving a copy of the book as a file, and opening one.
+import browser
+import icons { Icon }
+import uploads
+import widgets/dialog
+import widgets/toasts
+import ../book/copies
+import ../studio
+
+// Undo has to be within reach after that, in any room.
+pub var has_opened_a_copy = false
+
+fn save_copy() {
+  Files.download(File([copies.write(studio.book)], copies.file_name(studio.book)))
+}
+
+action open_copy(file: File) {
+  restart if running
+
+  book = copies.read(await Files.read_text(file) else "") else {
+    toasts.show(
+      "That file isn’t a whole copy of a book, so it wasn’t opened. Your book hasn’t changed.",
+      kind: :error,
+      duration: 15s,
+    )
+    return
+  }
+
+  title = if book.title.is_blank() { "this copy" } else { "“{book.title}”" }
+  is_wanted = await dialog.confirm(
+    "Replace your book with {title}?",
+    detail: "It has {book.characters.size} characters. Undo will bring back the book that you have now.",
+    accept: "Replace my book",
+    decline: "Keep my book",
+  )
+
+  if is_wanted {
+    studio.replace_book(book)
+    @has_opened_a_copy = true
+  }
+}
+
+pub view CopyButtons() {
+  <div class="row">
+    <button on.click={save_copy()}><Icon name={icons.download}/>"Save a copy"</button>
+    <uploads.FileButton
+      accept=".json,application/json"
+      multiple={false}
+      on.files={for file in value { open_copy(file) }}
+    >
+      <Icon name={icons.folder_open}/>"Open a copy"
+    </uploads.FileButton>
+  </div>
+}
