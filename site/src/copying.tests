@@ -7,8 +7,7 @@ import ./helpers { add, cast, odd_book, open_workshop }
 
 with test_tabs
 
-const refusal =
-  "That file isn’t a whole copy of a book, so it wasn’t opened. Your book hasn’t changed."
+const refusal = "“chosen.json” isn’t a whole copy of a book, so it wasn’t opened."
 
 fn choose_file(tab: BrowserTab, contents: [u8]) {
   tab.add_file("chosen.json", "application/json", contents)

@@ -19,7 +19,7 @@ action open_copy(file: File) {
 
   book = copies.read(await Files.read_text(file) else "") else {
     toasts.show(
-      "That file isn’t a whole copy of a book, so it wasn’t opened. Your book hasn’t changed.",
+      "“{Files.name(file)}” isn’t a whole copy of a book, so it wasn’t opened.",
       kind: :error,
       duration: 15s,
     )
@@ -29,7 +29,7 @@ action open_copy(file: File) {
   title = if book.title.is_blank() { "this copy" } else { "“{book.title}”" }
   is_wanted = await dialog.confirm(
     "Replace your book with {title}?",
-    detail: "It has {book.characters.size} characters. Undo will bring back the book that you have now.",
+    detail: "It has {book.characters.size} characters. Until you leave this page, Undo will bring yours back.",
     accept: "Replace my book",
     decline: "Keep my book",
   )
@@ -38,6 +38,12 @@ action open_copy(file: File) {
     studio.replace_book(book)
     @has_opened_a_copy = true
   }
+}
+
+// An open question would be printed in place of the sheets.
+task drop_question_for_printing {
+  window.on_beforeprint(_ => open_copy.stop())
+  await until false
 }
 
 pub view CopyButtons() {

@@ -1,0 +1,125 @@
+#!/usr/bin/env node
+// Takes real files from one browser to another, through the disk.
+import assert from "node:assert/strict";
+import { mkdtemp, readFile, readdir, rm, truncate, writeFile } from "node:fs/promises";
+import { tmpdir } from "node:os";
+import { join } from "node:path";
+import { after, test } from "node:test";
+import { setTimeout as sleep } from "node:timers/promises";
+import { openTab } from "./support/chromium.mjs";
+
+const [home, away] = [await openTab(), await openTab()];
+const folder = await mkdtemp(join(tmpdir(), "creature-copies-"));
+after(() => Promise.all([home.close(), away.close(), rm(folder, { recursive: true })]));
+
+async function until(isDone) {
+  for (let tries = 0; !await isDone(); tries++) {
+    assert.ok(tries < 300, `${isDone} never came true`);
+    await sleep(100);
+  }
+}
+
+const shows = (tab, text) => tab.run((text) => document.body.innerText.includes(text), text);
+
+async function download(tab, label) {
+  const downloadPath = await mkdtemp(join(folder, "download-"));
+  await tab.send("Browser.setDownloadBehavior", { behavior: "allow", downloadPath });
+  await tab.click(label);
+  const saved = async () => (await readdir(downloadPath)).find((it) => it.endsWith(".json"));
+  await until(saved);
+  return join(downloadPath, await saved());
+}
+
+async function choose(tab, path) {
+  const expression = `document.querySelector("input[type=file]")`;
+  const { result } = await tab.send("Runtime.evaluate", { expression });
+  await tab.send("DOM.setFileInputFiles", { objectId: result.objectId, files: [path] });
+}
+
+async function openCopy(tab, path) {
+  await choose(tab, path);
+  await until(() => shows(tab, "Replace my book"));
+  await tab.click("Replace my book");
+}
+
+// The markup, but for the ids of clipping paths, which are made up on each visit.
+async function sheets(tab) {
+  await tab.click("Print and fold");
+  const markup = await tab.run(() => document.querySelector(".sheets").outerHTML);
+  return markup.replaceAll(/ id="[^"]*"|url\(#[^)]*\)/g, "");
+}
+
+const kinds = "skeleton diver hen robot frog witch tiger octopus dragon ballerina pirate bee";
+const dials = "head eyes hat belly arms props hips kick feet".split(" ");
+const words = "🎂".repeat(48);
+const largest = {
+  title: `Zoë’s <Odd>/"Bods"`.padEnd(40, "!"),
+  dedication: "é".repeat(40),
+  characters: kinds.split(" ").map((species, id) => ({
+    id,
+    species,
+    coat: "plum",
+    dials: Object.fromEntries(dials.map((dial, i) => [dial, (id + i) % 2 ? 10 : -10])),
+    name: { head: `${"BCDFGHJKLMNP"[id]}ệệệệ`, middle: "pệệệệ", legs: "tệệệệ" },
+    story: { head: words, middle: words, legs: words },
+  })),
+  older_names: [],
+};
+
+test("the largest book goes from one browser to another, and gives the same sheets", async () => {
+  await Promise.all([home.load(), away.load()]);
+  await writeFile(join(folder, "largest.json"), JSON.stringify(largest));
+  await openCopy(home, join(folder, "largest.json"));
+  const copy = await download(home, "Save a copy");
+  assert.deepEqual(JSON.parse(await readFile(copy, "utf8")), largest);
+  await openCopy(away, copy);
+  assert.equal(await sheets(away), await sheets(home));
+  assert.ok(await shows(away, "Print 14 sheets"));
+});
+
+test("a huge file is refused", async () => {
+  const film = join(folder, "film.mp4");
+  await writeFile(film, "");
+  await truncate(film, 300e6);
+  await away.load();
+  await choose(away, film);
+  await until(() => shows(away, "isn’t a whole copy"));
+});
+
+test("a saved book that's damaged by hand is offered byte for byte, after each reload", async () => {
+  await home.load();
+  await home.click("Make characters");
+  await home.click("Pea");
+  await sleep(1000);
+  const damaged = await home.run(() => {
+    const key = Object.keys(localStorage).find((it) => localStorage[it].includes(`"characters"`));
+    return localStorage[key] = localStorage[key].replace(/"eyes":-?\d+/, `"eyes":11`);
+  });
+
+  for (let visit = 0; visit < 2; visit++) {
+    await home.load();
+
+    // By now, anything that's brought back after a crash would have come.
+    await sleep(1000);
+    assert.ok(await shows(home, "so this is the sample book"));
+    const offered = await download(home, "Save the unread text");
+    assert.deepEqual(await readFile(offered), Buffer.from(damaged));
+  }
+});
+
+test("neither a message nor a question is printed with the sheets, or in their place", async () => {
+  await choose(home, join(folder, "film.mp4"));
+  await until(() => shows(home, "isn’t a whole copy"));
+  await choose(home, join(folder, "largest.json"));
+  await until(() => shows(home, "Replace my book"));
+  assert.ok(await shows(home, "so this is the sample book"));
+
+  // The sheets would still take up their pages if they were hidden behind the question.
+  await home.run(() => addEventListener("afterprint", () => {
+    window.wasClear = document.querySelector("dialog[open]") === null;
+  }));
+
+  const { data } = await home.send("Page.printToPDF", { preferCSSPageSize: true });
+  assert.equal([...atob(data).matchAll(/\/MediaBox/g)].length, 8);
+  assert.equal(await home.run(() => window.wasClear), true);
+});
