@@ -1,6 +1,7 @@
 #!/usr/bin/env node
 // Takes real files from one browser to another, through the disk.
 import assert from "node:assert/strict";
+import { createHash } from "node:crypto";
 import { mkdtemp, readFile, readdir, rm, truncate, writeFile } from "node:fs/promises";
 import { tmpdir } from "node:os";
 import { join } from "node:path";
@@ -76,6 +77,51 @@ test("the largest book goes from one browser to another, and gives the same shee
   assert.equal(await sheets(away), await sheets(home));
   assert.ok(await shows(away, "Print 14 sheets"));
 });
+
+// Every shape, color and word on the sheets, from the back to the front.
+async function fingerprint(tab) {
+  await tab.click("Print and fold");
+  const drawn = await tab.run(() => [...document.querySelectorAll(".sheet :is(path, text)")]
+    .map((it) => [it.getAttribute("d"), it.getAttribute("fill"), it.textContent]));
+  return createHash("sha256").update(JSON.stringify(drawn)).digest("hex").slice(0, 16);
+}
+
+// These come from the last release that had no dressing up, so don't bring them up to date.
+const undressed = [
+  ["in the middle", () => 0, "ef237d6c7d7c5071"],
+  ["at their ends", (id, i) => (id + i) % 2 ? 10 : -10, "eefd0d79cc51ede4"],
+  ["at their other ends", (id, i) => (id + i) % 2 ? -10 : 10, "ddc61a33add49256"],
+];
+
+for (const [where, setting, expected] of undressed) {
+  test(`an older copy or saved book prints as it did, with its dials ${where}`, async () => {
+    const characters = kinds.split(" ").map((species, id) => ({
+      id,
+      species,
+      coat: "lagoon",
+      dials: Object.fromEntries(dials.map((dial, i) => [dial, setting(id, i)])),
+      name: { head: `${"BCDFGHJKLMNP"[id]}o`, middle: "li", legs: "bop" },
+      story: { head: `This ${species}`, middle: "hums", legs: "and hops." },
+    }));
+
+    const book = { characters, title: "Odd Bods", dedication: "" };
+    await writeFile(join(folder, "older.json"), JSON.stringify({ ...book, older_names: [] }));
+    await away.load();
+    await openCopy(away, join(folder, "older.json"));
+    assert.equal(await fingerprint(away), expected);
+
+    await away.click("Undo");
+    await sleep(1000);
+    await away.run((text) => {
+      const key = Object.keys(localStorage).find((it) => localStorage[it].includes(`"characters"`));
+      localStorage[key] = localStorage[key].replace(/\{"characters".*\}/, text);
+    }, JSON.stringify(book));
+
+    await away.load();
+    assert.equal(await fingerprint(away), expected);
+    assert.ok(!await shows(away, "Save the unread text"));
+  });
+}
 
 test("a huge file is refused", async () => {
   const film = join(folder, "film.mp4");
