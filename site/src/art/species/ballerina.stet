@@ -1,16 +1,14 @@
 // A ballerina on her toes, with a wand and a flower.
+import ../hats { Hat }
 import ../kit { hand, puffs, round_eye }
 import ../pen { box, disc, dot, follow, line, solid, star, tube, twice }
+import ../props { Prop }
 import ../sketch { PartSketch, Sketch, arm, eye, hat, leg, trim }
 
 pub fn sketch() -> Sketch { Sketch { head: head(), middle: middle(), legs: legs() } }
 
 fn head() -> PartSketch {
-  bun = puffs(:ink, [(-24, -42, 28), (0, -60, 28), (24, -42, 28), (0, -26, 34)]) + [
-    solid(:gold, "M -50 14 L -48 -18 L -24 -4 L 0 -36 L 24 -4 L 48 -18 L 50 14 Q 0 2 -50 14"),
-    disc(:coat, 0, -8, 8),
-  ]
-
+  bun = puffs(:ink, [(-24, -42, 28), (0, -60, 28), (24, -42, 28), (0, -26, 34)])
   lashes = round_eye(21) + [line("M 15 -15 L 25 -23"), line("M 20 -6 L 32 -10")]
   ear = [disc(:brown, 4, 0, 17), disc(:gold, 8, 26, 10)]
   PartSketch {
@@ -29,23 +27,11 @@ fn head() -> PartSketch {
       ],
     attachments: trim("ear", 94, -128, ear).pair()
       + eye(37, -138, lashes).pair()
-      + [hat("tiara", 0, -232, bun).in_front()],
+      + [hat(Hat.tiara.noun, 0, -232, bun + Hat.tiara.shapes()).in_front()],
   }
 }
 
 fn middle() -> PartSketch {
-  wand = [
-    tube(:white, "M -4 26 L 8 -70", 8, 8),
-    star(:gold, 10, -88, 36),
-    star(:white, -34, -116, 11),
-  ]
-
-  flower = [
-    tube(:green, "M 0 34 Q -6 -20 6 -60", 8, 8),
-    solid(:green, "M 0 -26 Q 18 -54 40 -40 Q 24 -20 0 -26"),
-  ]
-    + puffs(:white, [(6, -106, 15), (27, -91, 15), (19, -67, 15), (-7, -67, 15), (-15, -91, 15)])
-    + [disc(:gold, 6, -85, 13)]
   slender = [tube(:brown, "M 0 0 Q 60 110 136 86", 32, 20)]
     + puffs(:light_coat, [(12, -6, 24), (30, 14, 22), (12, 34, 22)])
   PartSketch {
@@ -58,8 +44,8 @@ fn middle() -> PartSketch {
       box(:dark_coat, 0, 278, 260, 26),
     ],
     attachments: [
-      arm("wand", 82, 76, slender).ending(146, 84, wand + hand(:brown)),
-      arm("flower", 82, 76, slender).ending(146, 84, flower + hand(:brown)).on_left(),
+      arm("wand", 82, 76, slender).ending(146, 84, Prop.wand.shapes() + hand(:brown)),
+      arm("flower", 82, 76, slender).ending(146, 84, Prop.flower.shapes() + hand(:brown)).on_left(),
     ],
   }
 }

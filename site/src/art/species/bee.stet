@@ -2,6 +2,7 @@
 import ../../rules/shape { Shape }
 import ../kit { hand, round_eye }
 import ../pen { box, disc, dot, follow, line, oval, solid, tube, twice }
+import ../props { Prop }
 import ../sketch { PartSketch, Sketch, arm, eye, hat, leg, trim }
 
 pub fn sketch() -> Sketch { Sketch { head: head(), middle: middle(), legs: legs() } }
@@ -30,20 +31,6 @@ fn middle() -> PartSketch {
     line("M 76 -29 L 112 -18"),
   ]
 
-  honey = [
-    solid(:brass, "M -24 -74 L 24 -74 C 56 -50 36 -14 22 -14 L -22 -14 C -36 -14 -56 -50 -24 -74"),
-    solid(:gold, "M -28 -82 L 28 -82 Q 34 -62 18 -66 Q 12 -34 2 -64 Q -34 -56 -28 -82"),
-  ]
-
-  umbrella = [
-    tube(:brown, "M 0 -90 L 0 30 C 0 52 24 52 24 32", 8, 8),
-    solid(
-      :red,
-      "M -58 -50 C -54 -122 54 -122 58 -50 Q 38 -66 20 -50 Q 0 -66 -20 -50 Q -38 -66 -58 -50",
-    ),
-    solid(:white, "M 0 -104 Q 22 -84 20 -50 Q 0 -66 -20 -50 Q -22 -84 0 -104"),
-  ]
-
   thin_arm = [tube(:slate, "M 0 0 Q 60 80 116 62", 20, 16)]
   PartSketch {
     side: follow("M 40 0 C 40 40 122 70 122 190 C 122 250 104 270 104 310"),
@@ -54,8 +41,8 @@ fn middle() -> PartSketch {
       ),
     ],
     attachments: trim("wing", 70, 104, wings).pair() + [
-      arm("honey pot", 96, 170, thin_arm).ending(126, 60, honey + hand(:white)),
-      arm("umbrella", 96, 170, thin_arm).ending(126, 60, umbrella + hand(:white)).on_left(),
+      arm("honey pot", 96, 170, thin_arm).ending(126, 60, Prop.honey_pot.shapes() + hand(:white)),
+      arm("umbrella", 96, 170, thin_arm).ending(126, 60, Prop.umbrella.shapes() + hand(:white)).on_left(),
     ],
   }
 }

@@ -1,6 +1,7 @@
 // A deep-sea diver in a brass helmet and flippers, who has caught a fish and an anchor.
 import ../kit { hand, round_eye }
 import ../pen { box, disc, dot, follow, line, oval, solid, star, tube, twice }
+import ../props { Prop }
 import ../sketch { PartSketch, Sketch, arm, eye, hat, leg, trim }
 
 pub fn sketch() -> Sketch { Sketch { head: head(), middle: middle(), legs: legs() } }
@@ -43,23 +44,6 @@ fn head() -> PartSketch {
 }
 
 fn middle() -> PartSketch {
-  fish = [
-    solid(:gold, "M 0 -20 L -26 22 Q 0 10 26 22"),
-    solid(:gold, "M 24 -78 L 48 -52 L 22 -44"),
-    solid(:green, "M 0 -8 C -48 -46 -34 -104 0 -120 C 34 -104 48 -46 0 -8"),
-    line("M -27 -74 Q 0 -62 27 -74"),
-    disc(:white, 6, -91, 9),
-    dot(:ink, 6, -92, 4),
-  ]
-
-  anchor = [
-    tube(:steel, "M -42 66 C -32 116 32 116 42 66", 13, 13),
-    tube(:steel, "M -26 34 L 26 34", 11, 11),
-    tube(:steel, "M 0 -26 L 0 102", 14, 14),
-    disc(:steel, 0, -36, 14),
-    dot(:ink, 0, -36, 5),
-  ] + twice([solid(:steel, "M 44 48 L 56 78 L 28 72")])
-
   sleeve = [tube(:coat, "M 0 0 Q 56 96 114 94", 56, 44), line("M 34 84 Q 52 76 60 58")]
   PartSketch {
     side: follow("M 54 0 C 54 24 80 28 98 42 C 130 68 126 130 122 180 C 118 240 108 270 108 310"),
@@ -73,8 +57,8 @@ fn middle() -> PartSketch {
       box(:gold, 0, 262, 40, 42),
     ] + twice([dot(:ink, 42, 80, 5), dot(:ink, 78, 60, 5), box(:slate, 70, 262, 36, 48)]),
     attachments: [
-      arm("fish", 94, 78, sleeve).ending(138, 90, fish + hand(:slate)),
-      arm("anchor", 94, 78, sleeve).ending(138, 90, anchor + hand(:slate)).on_left(),
+      arm("fish", 94, 78, sleeve).ending(138, 90, Prop.fish.shapes() + hand(:slate)),
+      arm("anchor", 94, 78, sleeve).ending(138, 90, Prop.anchor.shapes() + hand(:slate)).on_left(),
     ],
   }
 }

@@ -2,6 +2,7 @@
 import ../../rules/shape { Shape }
 import ../kit { hand, round_eye }
 import ../pen { box, disc, dot, follow, line, oval, solid, star, tube, twice }
+import ../props { Prop }
 import ../sketch { PartSketch, Sketch, arm, eye, hat, leg, trim }
 
 pub fn sketch() -> Sketch { Sketch { head: head(), middle: middle(), legs: legs() } }
@@ -42,15 +43,6 @@ fn middle() -> PartSketch {
     tube(:dark_coat, "M 0 10 L 90 -74", 20, 14),
   ]
 
-  marshmallow = [tube(:brown, "M -6 30 L 14 -96", 7, 7), box(:white, 10, -66, 40, 36, corner: 10)]
-
-  gem = [
-    solid(:sky, "M 0 -8 L -36 -48 L -20 -68 L 20 -68 L 36 -48"),
-    line("M -36 -48 L 36 -48"),
-    line("M -8 -68 L -14 -48 L 0 -8 L 14 -48 L 8 -68"),
-    star(:white, 30, -72, 12),
-  ]
-
   short_arm = [tube(:coat, "M 0 0 Q 50 80 112 76", 50, 34)]
   PartSketch {
     side: follow("M 48 0 C 48 60 128 100 128 210 C 128 256 116 274 116 310"),
@@ -61,8 +53,8 @@ fn middle() -> PartSketch {
       ),
     ] + plates([(24, 28), (66, 38), (112, 52), (160, 65), (210, 72), (260, 74)]),
     attachments: trim("wing", 70, 104, wing).pair() + [
-      arm("marshmallow", 92, 150, short_arm).ending(126, 76, marshmallow + hand(:coat)),
-      arm("jewel", 92, 150, short_arm).ending(126, 76, gem + hand(:coat)).on_left(),
+      arm("marshmallow", 92, 150, short_arm).ending(126, 76, Prop.marshmallow.shapes() + hand(:coat)),
+      arm("jewel", 92, 150, short_arm).ending(126, 76, Prop.jewel.shapes() + hand(:coat)).on_left(),
     ],
   }
 }

@@ -1,18 +1,14 @@
 // A frog prince in spotted trunks, with a trumpet and an ice cream.
 import ../../rules/shape { Shape }
+import ../hats { Hat }
 import ../kit { round_eye }
 import ../pen { box, disc, dot, follow, line, oval, solid, tube, twice }
+import ../props { Prop }
 import ../sketch { PartSketch, Sketch, arm, eye, hat, leg }
 
 pub fn sketch() -> Sketch { Sketch { head: head(), middle: middle(), legs: legs() } }
 
 fn head() -> PartSketch {
-  crown = [
-    solid(:gold, "M -32 8 L -44 -62 L -18 -36 L 0 -76 L 18 -36 L 44 -62 L 32 8"),
-    disc(:red, 0, -20, 8),
-    disc(:gold, 0, -80, 7),
-  ] + twice([disc(:gold, 45, -66, 7)])
-
   PartSketch {
     side: follow("M 0 -204 C 90 -204 152 -166 152 -116 C 152 -56 58 -56 58 0"),
     markings: [
@@ -21,28 +17,11 @@ fn head() -> PartSketch {
       solid(:pink, "M -36 -60 C -30 -86 30 -86 36 -60 Q 0 -46 -36 -60"),
     ] + twice([dot(:ink, 14, -138, 5), dot(:pink, 112, -134, 15)]),
     attachments: eye(76, -198, [disc(:coat, 0, 0, 43)] + round_eye(30)).pair()
-      + [hat("crown", 0, -202, crown)],
+      + [hat(Hat.crown.noun, 0, -202, Hat.crown.shapes())],
   }
 }
 
 fn middle() -> PartSketch {
-  trumpet = [
-    tube(:brass, "M 0 -40 C -40 -46 -40 24 0 18", 8, 8),
-    solid(:gold, "M -5 44 L -6 -56 Q -10 -92 -36 -104 L 36 -104 Q 10 -92 6 -56 L 5 44"),
-    oval(:brass, 0, -104, 38, 9),
-    box(:gold, 0, 46, 20, 9),
-  ]
-
-  ice_cream = [
-    solid(:brass, "M 0 34 L -26 -44 L 26 -44"),
-    disc(:cream, 0, -88, 22),
-    solid(
-      :pink,
-      "M -28 -46 C -38 -94 38 -94 28 -46 Q 20 -32 10 -44 Q 0 -28 -10 -44 Q -20 -32 -28 -46",
-    ),
-    disc(:red, 4, -114, 8),
-  ]
-
   thin_arm = [tube(:coat, "M 0 0 C 40 60 60 110 126 92", 36, 22)]
   PartSketch {
     side: follow("M 58 0 C 58 50 124 90 124 200 C 124 250 108 270 108 310"),
@@ -55,8 +34,8 @@ fn middle() -> PartSketch {
       ])
       + [disc(:red, 0, 46, 12)],
     attachments: [
-      arm("trumpet", 78, 104, thin_arm).ending(140, 86, trumpet + fingers()),
-      arm("ice cream", 78, 104, thin_arm).ending(140, 86, ice_cream + fingers()).on_left(),
+      arm("trumpet", 78, 104, thin_arm).ending(140, 86, Prop.trumpet.shapes() + fingers()),
+      arm("ice cream", 78, 104, thin_arm).ending(140, 86, Prop.ice_cream.shapes() + fingers()).on_left(),
     ],
   }
 }

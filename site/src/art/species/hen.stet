@@ -2,6 +2,7 @@
 import ../../rules/shape { Shape }
 import ../kit { puffs, round_eye }
 import ../pen { box, disc, dot, follow, line, oval, solid, tube, twice }
+import ../props { Prop }
 import ../sketch { PartSketch, Sketch, arm, eye, hat, leg, trim }
 
 pub fn sketch() -> Sketch { Sketch { head: head(), middle: middle(), legs: legs() } }
@@ -28,18 +29,6 @@ fn middle() -> PartSketch {
     tube(:coat, "M 0 -4 Q 56 56 116 66", 58, 28),
   ]
 
-  egg = [
-    solid(:white, "M 0 -100 C 26 -100 38 -40 0 -36 C -38 -40 -26 -100 0 -100"),
-    solid(:sky, "M -28 -58 L 28 -58 Q 26 -32 7 -28 L 18 -10 L -18 -10 L -7 -28 Q -26 -32 -28 -58"),
-  ]
-
-  handbag = [
-    tube(:brown, "M -24 42 C -26 -30 26 -30 24 42", 8, 8),
-    solid(:purple, "M -34 34 L 34 34 L 46 88 Q 0 100 -46 88"),
-    line("M -37 50 Q 0 70 37 50"),
-    disc(:gold, 0, 60, 7),
-  ]
-
   pearls = [disc(:white, 0, 58, 11)]
     + twice([disc(:white, 22, 55, 11), disc(:white, 42, 46, 11), disc(:white, 59, 32, 11)])
   PartSketch {
@@ -48,8 +37,8 @@ fn middle() -> PartSketch {
       + twice([feather(32, 166), feather(32, 244), feather(60, 204)])
       + pearls,
     attachments: [
-      arm("egg", 92, 120, wing).ending(120, 62, egg),
-      arm("handbag", 92, 120, wing).ending(112, 66, handbag).on_left(),
+      arm("egg", 92, 120, wing).ending(120, 62, Prop.egg.shapes()),
+      arm("handbag", 92, 120, wing).ending(112, 66, Prop.handbag.shapes()).on_left(),
     ],
   }
 }

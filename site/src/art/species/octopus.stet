@@ -1,18 +1,14 @@
 // An octopus in a sailor's suit. Four of its arms are on its middle, and it stands on the rest.
 import ../../rules/shape { Shape }
+import ../hats { Hat }
 import ../kit { round_eye }
 import ../pen { box, disc, dot, follow, line, oval, solid, star, tube, twice }
+import ../props { Prop }
 import ../sketch { PartSketch, Sketch, arm, eye, hat, leg }
 
 pub fn sketch() -> Sketch { Sketch { head: head(), middle: middle(), legs: legs() } }
 
 fn head() -> PartSketch {
-  cap = [
-    disc(:red, 0, -62, 13),
-    solid(:white, "M -50 -8 C -110 -64 110 -64 50 -8"),
-    solid(:navy, "M -54 -14 Q 0 -28 54 -14 L 52 10 Q 0 -4 -52 10"),
-  ]
-
   PartSketch {
     side: follow("M 0 -250 C 86 -250 134 -204 134 -148 C 134 -76 62 -64 62 0"),
     markings: [
@@ -23,7 +19,7 @@ fn head() -> PartSketch {
       oval(:dark_coat, 0, -64, 25, 22),
       oval(:ink, 0, -64, 11, 10),
     ] + twice([dot(:light_coat, 80, -94, 15)]),
-    attachments: eye(46, -136, round_eye(34)).pair() + [hat("cap", 0, -246, cap).in_front()],
+    attachments: eye(46, -136, round_eye(34)).pair() + [hat(Hat.sailors_cap.noun, 0, -246, Hat.sailors_cap.shapes()).in_front()],
   }
 }
 
@@ -32,18 +28,6 @@ fn middle() -> PartSketch {
     [tube(:coat, "M 0 0 C 60 70 140 70 140 0", 50, 18)] + suckers([(48, 42), (80, 50), (110, 46)])
   lower = [tube(:coat, "M 0 0 C 50 80 130 80 146 36 Q 150 8 124 16", 48, 12)]
     + suckers([(42, 46), (72, 60), (102, 62)])
-  bucket = [
-    tube(:slate, "M -28 26 C -30 -18 30 -18 28 26", 6, 6),
-    solid(:red, "M -32 24 L 32 24 L 24 76 L -24 76"),
-    star(:gold, 0, 50, 15),
-  ]
-
-  starfish = [
-    star(:orange, 0, -30, 40),
-    dot(:ink, -8, -34, 3),
-    dot(:ink, 8, -34, 3),
-    line("M -6 -24 Q 0 -18 6 -24"),
-  ]
   PartSketch {
     side: follow("M 62 0 C 62 36 108 50 112 130 C 116 200 100 250 100 310"),
     paint: :white,
@@ -55,8 +39,8 @@ fn middle() -> PartSketch {
       + twice([solid(:red, "M 0 98 L 38 140 L 14 152")])
       + [disc(:red, 0, 100, 12)],
     attachments: arm("tentacle", 86, 200, lower).pair() + [
-      arm("starfish", 86, 96, upper).ending(140, 0, starfish),
-      arm("bucket", 86, 96, upper).ending(150, 0, bucket).on_left(),
+      arm("starfish", 86, 96, upper).ending(140, 0, Prop.starfish.shapes()),
+      arm("bucket", 86, 96, upper).ending(150, 0, Prop.bucket.shapes()).on_left(),
     ],
   }
 }

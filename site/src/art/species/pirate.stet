@@ -1,25 +1,13 @@
 // A pirate with a hook, a wooden leg and a sword.
+import ../hats { Hat }
 import ../kit { hand, round_eye }
 import ../pen { box, disc, dot, follow, line, oval, solid, tube, twice }
+import ../props { Prop }
 import ../sketch { PartSketch, Sketch, arm, eye, hat, leg, trim }
 
 pub fn sketch() -> Sketch { Sketch { head: head(), middle: middle(), legs: legs() } }
 
 fn head() -> PartSketch {
-  captains_hat = [
-    solid(
-      :dark_coat,
-      "M -150 14 Q -130 -46 -82 -44 C -60 -132 60 -132 82 -44 Q 130 -46 150 14"
-        + " Q 0 -16 -150 14",
-    ),
-  ]
-    + twice([tube(:white, "M -30 -56 L 30 -20", 10, 10)])
-    + [
-      box(:white, 0, -44, 22, 22),
-      disc(:white, 0, -64, 21),
-    ]
-    + twice([dot(:ink, 8, -63, 5)])
-
   PartSketch {
     side: follow(
       "M 0 -226 C 60 -226 92 -196 92 -146 Q 116 -126 104 -104 Q 116 -76 90 -66"
@@ -43,18 +31,12 @@ fn head() -> PartSketch {
       trim("ear", 92, -152, [disc(:skin, 6, 0, 18)]).on_left(),
       eye(38, -160, round_eye(22)),
       eye(38, -158, [oval(:ink, 0, 0, 25, 22)]).on_left(),
-      hat("hat", 0, -204, captains_hat).in_front(),
+      hat(Hat.pirates_hat.noun, 0, -204, Hat.pirates_hat.shapes()).in_front(),
     ],
   }
 }
 
 fn middle() -> PartSketch {
-  sword = [
-    solid(:steel, "M -10 -24 Q -16 -90 14 -150 Q 36 -90 12 -24"),
-    tube(:brown, "M 0 -20 L 0 30", 14, 14),
-    tube(:gold, "M -26 -24 L 28 -24", 12, 12),
-  ]
-
   hook = [tube(:steel, "M 0 0 L 16 -6 C 62 0 58 -72 16 -52", 13, 6), oval(:slate, -2, 0, 15, 23)]
 
   sleeve = [tube(:coat, "M 0 0 Q 50 100 100 96", 54, 44), box(:gold, 110, 95, 24, 58, corner: 8)]
@@ -75,7 +57,7 @@ fn middle() -> PartSketch {
         disc(:gold, 76, 216, 9),
       ]),
     attachments: [
-      arm("sword", 96, 80, sleeve).ending(138, 94, sword + hand(:skin)),
+      arm("sword", 96, 80, sleeve).ending(138, 94, Prop.sword.shapes() + hand(:skin)),
       arm("hook", 96, 80, sleeve).ending(128, 94, hook).on_left(),
     ],
   }

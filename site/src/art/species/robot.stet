@@ -1,6 +1,7 @@
 // A tin robot on springs and wheels, with a spanner and a bright idea.
 import ../../rules/shape { Shape }
 import ../pen { box, disc, dot, follow, line, oval, solid, tube, twice }
+import ../props { Prop }
 import ../sketch { PartSketch, Sketch, arm, eye, hat, leg, trim }
 
 pub fn sketch() -> Sketch { Sketch { head: head(), middle: middle(), legs: legs() } }
@@ -42,22 +43,6 @@ fn head() -> PartSketch {
 }
 
 fn middle() -> PartSketch {
-  bulb = [
-    disc(:gold, 0, -74, 30),
-    box(:steel, 0, -36, 26, 24),
-    line("M -6 -50 L -10 -78 L 0 -70 L 10 -78 L 6 -50"),
-    line("M 0 -114 L 0 -128"),
-  ] + twice([line("M 30 -102 L 40 -112")])
-
-  spanner = [
-    tube(:slate, "M 0 26 L 0 -70", 18, 18),
-    solid(
-      :slate,
-      "M -11 -116 L -11 -90 L 11 -90 L 11 -116 C 42 -100 30 -60 0 -60"
-        + " C -30 -60 -42 -100 -11 -116",
-    ),
-  ]
-
   claw: List<Shape> = [tube(:red, "M 18 -16 C -26 -40 -26 40 18 16", 14, 14)]
   jointed = [
     tube(:steel, "M 0 0 L 56 92", 28, 28),
@@ -73,8 +58,8 @@ fn middle() -> PartSketch {
     ),
     markings: bellows() + control_panel(),
     attachments: [
-      arm("light bulb", 104, 88, jointed).ending(132, 92, bulb + claw),
-      arm("spanner", 104, 88, jointed).ending(132, 92, spanner + claw).on_left(),
+      arm("light bulb", 104, 88, jointed).ending(132, 92, Prop.light_bulb.shapes() + claw),
+      arm("spanner", 104, 88, jointed).ending(132, 92, Prop.spanner.shapes() + claw).on_left(),
     ],
   }
 }

@@ -1,21 +1,15 @@
 // A skeleton in a dark suit, with a top hat and a cup of tea.
 import ../../rules/shape { Shape }
+import ../hats { Hat }
 import ../kit { hand, puffs, shoe }
 import ../pen { box, disc, dot, follow, line, oval, patch, solid, tube, twice }
+import ../props { Prop }
 import ../sketch { PartSketch, Sketch, arm, eye, hat, leg }
 
 pub fn sketch() -> Sketch { Sketch { head: head(), middle: middle(), legs: legs() } }
 
 fn head() -> PartSketch {
   socket = [oval(:ink, 0, 0, 28, 31), dot(:white, -4, 4, 9)]
-  top_hat = [
-    solid(:dark_coat, "M -46 4 L -58 -76 Q -4 -94 52 -84 L 48 0"),
-    solid(:red, "M -46 4 L -50 -22 Q 0 -34 49 -26 L 48 0"),
-    tube(:dark_coat, "M -80 8 Q 0 -6 80 0", 15, 15),
-  ]
-    + puffs(:gold, [(28, -40, 9), (40, -30, 9), (34, -17, 9), (20, -19, 9), (16, -32, 9)])
-    + [dot(:orange, 28, -28, 6)]
-
   PartSketch {
     side: follow(
       "M 0 -238 C 70 -238 112 -198 112 -148 C 112 -116 96 -98 74 -92"
@@ -30,7 +24,7 @@ fn head() -> PartSketch {
       line("M 0 -79 L 0 -51"),
       line("M -66 -216 L -52 -202 L -58 -192"),
     ] + twice([line("M 20 -80 L 21 -53"), line("M 40 -84 L 42 -58")]),
-    attachments: eye(46, -150, socket).pair() + [hat("top hat", 0, -232, top_hat).in_front()],
+    attachments: eye(46, -150, socket).pair() + [hat(Hat.top_hat.noun, 0, -232, Hat.top_hat.shapes()).in_front()],
   }
 }
 
@@ -43,28 +37,13 @@ fn middle() -> PartSketch {
   ]
 
   spine = [17.0, 43.0, 222.0, 247.0, 272.0, 297.0].map(y => box(:white, 0, y, 30, 18, corner: 7))
-  teacup = [
-    line("M -8 -74 C -20 -86 2 -92 -8 -106"),
-    line("M 12 -74 C 0 -86 22 -92 12 -106"),
-    tube(:sky, "M 26 -56 C 54 -62 50 -34 20 -36", 8, 8),
-    solid(:sky, "M -32 -64 L 34 -64 C 34 -14 -32 -14 -32 -64"),
-    dot(:white, 1, -47, 7),
-    oval(:white, 0, -22, 42, 7),
-  ]
-
-  lollipop = [
-    tube(:cream, "M 0 30 L 8 -60", 8, 8),
-    disc(:pink, 10, -80, 34),
-    line("M 10 -80 C 20 -88 24 -68 10 -66 C -12 -66 -10 -100 12 -101 C 30 -100 38 -80 30 -66"),
-  ]
-
   bones = bone(0, 0, 58, 92) + bone(66, 100, 118, 106)
   PartSketch {
     side: follow("M 32 0 C 32 30 60 36 86 46 C 118 58 116 110 110 160 C 104 220 80 250 80 310"),
     markings: twice(ribs) + spine + [tube(:white, "M 0 70 L 0 192", 24, 18)],
     attachments: [
-      arm("teacup", 90, 76, bones).ending(136, 106, hand(:white) + teacup),
-      arm("lollipop", 90, 76, bones).ending(136, 106, lollipop + hand(:white)).on_left(),
+      arm("teacup", 90, 76, bones).ending(136, 106, hand(:white) + Prop.teacup.shapes()),
+      arm("lollipop", 90, 76, bones).ending(136, 106, Prop.lollipop.shapes() + hand(:white)).on_left(),
     ],
   }
 }

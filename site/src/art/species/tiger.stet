@@ -1,18 +1,14 @@
 // A tiger at a party, with a balloon and a slice of cake.
 import ../../rules/shape { Shape }
+import ../hats { Hat }
 import ../kit { round_eye }
 import ../pen { disc, dot, follow, line, oval, patch, solid, tube, twice }
+import ../props { Prop }
 import ../sketch { PartSketch, Sketch, arm, eye, hat, leg, trim }
 
 pub fn sketch() -> Sketch { Sketch { head: head(), middle: middle(), legs: legs() } }
 
 fn head() -> PartSketch {
-  party_hat = [
-    solid(:sky, "M -38 4 L 6 -84 L 40 6 Q 0 18 -38 4"),
-    solid(:red, "M -25 -22 L -14 -44 L 27 -28 L 35 -6"),
-    disc(:gold, 6, -86, 13),
-  ]
-
   whiskers = [line("M 0 0 L 96 -14"), line("M 0 12 L 98 18")]
   ear = [disc(:coat, 10, -14, 38), disc(:pink, 12, -16, 20)]
   PartSketch {
@@ -34,29 +30,11 @@ fn head() -> PartSketch {
     attachments: trim("ear", 82, -200, ear).pair()
       + eye(47, -158, round_eye(24)).pair()
       + trim("whiskers", 46, -98, whiskers).in_front().pair()
-      + [hat("party hat", 0, -230, party_hat).in_front()],
+      + [hat(Hat.party_hat.noun, 0, -230, Hat.party_hat.shapes()).in_front()],
   }
 }
 
 fn middle() -> PartSketch {
-  balloon = [
-    line("M 0 40 Q -10 0 4 -62"),
-    solid(:red, "M 4 -68 L -4 -54 L 12 -54"),
-    oval(:red, 4, -110, 38, 45),
-    dot(:white, -10, -128, 7),
-  ]
-
-  cake = [
-    solid(:brown, "M -34 -24 L -34 -66 L 34 -66 L 34 -24"),
-    solid(
-      :pink,
-      "M -38 -70 L 38 -70 Q 42 -42 24 -52 Q 12 -36 0 -52 Q -12 -36 -24 -52 Q -42 -42 -38 -70",
-    ),
-    tube(:sky, "M 0 -74 L 0 -96", 9, 9),
-    oval(:gold, 0, -112, 7, 11),
-    oval(:white, 0, -22, 46, 7),
-  ]
-
   foreleg = [
     tube(:coat, "M 0 0 Q 50 100 122 96", 56, 42),
     patch(:ink, "M 22 74 L 56 58 L 34 88"),
@@ -74,8 +52,8 @@ fn middle() -> PartSketch {
         stripe(120, 268, -60),
       ]),
     attachments: [
-      arm("balloon", 92, 84, foreleg).ending(134, 96, balloon + paw()),
-      arm("cake", 92, 84, foreleg).ending(134, 96, paw() + cake).on_left(),
+      arm("balloon", 92, 84, foreleg).ending(134, 96, Prop.balloon.shapes() + paw()),
+      arm("cake", 92, 84, foreleg).ending(134, 96, paw() + Prop.cake.shapes()).on_left(),
     ],
   }
 }

@@ -1,18 +1,13 @@
 // A witch in striped stockings, with a broom and a potion.
+import ../hats { Hat }
 import ../kit { hand, round_eye }
 import ../pen { box, disc, dot, follow, line, solid, star, tube, twice }
+import ../props { Prop }
 import ../sketch { PartSketch, Sketch, arm, eye, hat, leg, trim }
 
 pub fn sketch() -> Sketch { Sketch { head: head(), middle: middle(), legs: legs() } }
 
 fn head() -> PartSketch {
-  pointed_hat = [
-    solid(:coat, "M -70 -4 Q -44 -60 -14 -116 Q 50 -134 96 -88 Q 60 -98 38 -84 Q 52 -40 70 -4"),
-    solid(:gold, "M -70 -4 L -58 -30 Q 0 -42 59 -30 L 70 -4"),
-    tube(:dark_coat, "M -140 12 Q 0 -22 140 12", 18, 18),
-    star(:gold, 102, -76, 17),
-  ]
-
   hair = [
     tube(:orange, "M 0 0 Q 10 70 44 128", 40, 12),
     tube(:orange, "M 0 0 Q 30 60 72 94", 40, 12),
@@ -34,25 +29,11 @@ fn head() -> PartSketch {
     ],
     attachments: trim("hair", 70, -176, hair).pair()
       + eye(35, -152, round_eye(22)).pair()
-      + [trim("nose", 0, -120, nose).in_front(), hat("hat", 0, -198, pointed_hat).in_front()],
+      + [trim("nose", 0, -120, nose).in_front(), hat(Hat.witchs_hat.noun, 0, -198, Hat.witchs_hat.shapes()).in_front()],
   }
 }
 
 fn middle() -> PartSketch {
-  broom = [
-    tube(:brown, "M 0 -120 L 0 50", 12, 12),
-    solid(:gold, "M -14 40 Q -36 80 -38 118 L -18 108 L 0 122 L 18 108 L 38 118 Q 36 80 14 40"),
-    box(:red, 0, 46, 36, 14),
-  ] + twice([line("M 7 66 L 12 96")])
-
-  potion = [
-    box(:white, 0, -80, 22, 40),
-    disc(:white, 0, -44, 33),
-    solid(:pink, "M -33 -46 Q -14 -58 0 -46 Q 16 -36 33 -46 C 32 0 -32 0 -33 -46"),
-    disc(:pink, 6, -114, 7),
-    disc(:pink, -10, -134, 10),
-  ]
-
   sleeve = [
     tube(:green, "M 70 80 L 130 92", 20, 18),
     solid(:coat, "M -10 -24 Q 50 30 112 62 L 98 84 L 104 108 L 86 116 L 82 142 Q 20 90 -20 20"),
@@ -71,8 +52,8 @@ fn middle() -> PartSketch {
       box(:dark_coat, 0, 272, 26, 22),
     ],
     attachments: [
-      arm("potion", 84, 76, sleeve).ending(140, 92, potion + hand(:green)),
-      arm("broom", 84, 76, sleeve).ending(140, 92, broom + hand(:green)).on_left(),
+      arm("potion", 84, 76, sleeve).ending(140, 92, Prop.potion.shapes() + hand(:green)),
+      arm("broom", 84, 76, sleeve).ending(140, 92, Prop.broom.shapes() + hand(:green)).on_left(),
     ],
   }
 }
