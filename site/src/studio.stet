@@ -70,7 +70,8 @@ pub fn own_widths(character: Character) -> Widths {
 pub fn fitted(character: Character, band: Band) -> Part {
   claim result.outline.band == band and result.outline.widths == @widths
 
-  figure.fit(@sketches[Int(character.species)], character.dials, band, @widths)
+  sketch = @sketches[Int(character.species)]
+  figure.fit(sketch, character.species.own_things(), character.dials, band, @widths)
 }
 
 pub fn new_seed() -> u32 { u32(Random.below(1 << 32)) }

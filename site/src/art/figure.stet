@@ -4,6 +4,8 @@ import ../rules/seams { Millimeters, Outline, Widths, bend }
 import ../rules/shape { Paint, Shape }
 import ../rules/tuck { Piece, Tucked, tuck }
 import ./dials { Dials, factor }
+import ./outfit { Outfit }
+import ./pen { resized }
 import ./sketch { Attachment, Sketch }
 
 // All that's drawn on one strip.
@@ -16,12 +18,12 @@ pub data Part {
   unbent: List<Point>,
 }
 
-pub fn fit(sketch: Sketch, dials: Dials, band: Band, common: Widths) -> Part {
+pub fn fit(sketch: Sketch, outfit: Outfit, dials: Dials, band: Band, common: Widths) -> Part {
   claim result.outline.band == band and result.outline.widths == common
   claim every piece in result.pieces { piece.band == band }
 
   // Every marking and every attachment is kept, with all of its shapes.
-  spec attachments = sketch.part(band).attachments
+  spec attachments = outfit.attachments(sketch, band)
   claim result.markings.size == sketch.part(band).markings.size
   claim result.pieces.size == attachments.size
   claim every i, attachment in attachments {
@@ -37,7 +39,7 @@ pub fn fit(sketch: Sketch, dials: Dials, band: Band, common: Widths) -> Part {
     markings: drawn.markings.map(shape => {
       shape.moved(point => bend(exaggerated(point, band, dials), own, common))
     }),
-    pieces: drawn.attachments.map(attachment => {
+    pieces: outfit.attachments(sketch, band).map(attachment => {
       joint = bend(exaggerated(attachment.joint, band, dials), own, common)
       tuck(posed(attachment, joint, dials), band)
     }),
@@ -97,7 +99,7 @@ fn posed(attachment: Attachment, joint: Point, dials: Dials) -> Piece {
   outward = if attachment.joint.x < 0 { 1 } else { -1 }
   match attachment.role {
     :eye => Piece { ..piece, shapes: on_head(shapes, factor(dials.eyes, 0.55, 1.75), dials) }
-    :hat => Piece { ..piece, shapes: on_head(shapes, factor(dials.hat, 0.6, 1.8), dials) }
+    :hat(_) => Piece { ..piece, shapes: on_head(shapes, factor(dials.hat, 0.6, 1.8), dials) }
     :trim if joint.y < Cut.neck.y => Piece { ..piece, shapes: on_head(shapes, 1.0, dials) }
     :trim => piece
     :arm => Piece {
@@ -125,10 +127,4 @@ fn posed(attachment: Attachment, joint: Point, dials: Dials) -> Piece {
 // What's on the head grows with it.
 fn on_head(shapes: [Shape], size: F64, dials: Dials) -> List<Shape> {
   resized(shapes, size * (head_width(dials) + head_height(dials)) / 2.0)
-}
-
-fn resized(shapes: [Shape], size: F64, to: Point = Point { x: 0, y: 0 }) -> List<Shape> {
-  shapes.map(shape => shape.moved(point => {
-    Point.near(F64(to.x) + F64(point.x) * size, F64(to.y) + F64(point.y) * size)
-  }))
 }

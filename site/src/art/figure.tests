@@ -24,7 +24,7 @@ fn extremes() -> List<Widths> {
 
 test "each sketch's three sides make one line, from the crown to between the legs" {
   for kind in Species.all {
-    Sketch { head, middle, legs } = kind.sketch()
+    Sketch { head, middle, legs, .. } = kind.sketch()
     expect head.side[0].x == 0 and legs.side.last()?.x == 0
     expect head.side.last() == middle.side.first() and middle.side[0].y == 0
     expect middle.side.last() == Point { x: legs.side[0].x, y: 3100 } and legs.side[0].y == 0
@@ -35,7 +35,8 @@ test "in a book of every kind, nothing needs tucking in until a dial is turned" 
   common = agree(widths_at(0))
   for kind in Species.all {
     for band in Band.all {
-      changed = fit(kind.sketch(), Dials {}, band, common).pieces.filter(it => it.was_changed())
+      changed = fit(kind.sketch(), kind.own_things(), Dials {}, band, common).pieces
+        .filter(it => it.was_changed())
       expect changed.map(it => "{kind.name}'s {it.wish.name}: {it.size}%") == []
     }
   }
@@ -60,8 +61,8 @@ test "at the ends of the dials, parts are smooth at the cuts, on the page, and k
   for common in extremes() {
     for kind in Species.all {
       for band in Band.all {
-        expect_tidy(fit(kind.sketch(), all_at(-10), band, common))
-        expect_tidy(fit(kind.sketch(), all_at(10), band, common))
+        expect_tidy(fit(kind.sketch(), kind.own_things(), all_at(-10), band, common))
+        expect_tidy(fit(kind.sketch(), kind.own_things(), all_at(10), band, common))
       }
     }
   }
@@ -78,7 +79,8 @@ fn dials_for(band: Band) -> List<Dial> {
 
 test "so are they when some dials are at one end and some at the other" {
   set_time_limit(120s)
-  sketch = Species.all[each(0..Species.all.size)].sketch()
+  kind = Species.all[each(0..Species.all.size)]
+  sketch = kind.sketch()
   for common in extremes() {
     for band in Band.all {
       for ends in 0..(1 << dials_for(band).size) {
@@ -87,7 +89,7 @@ test "so are they when some dials are at one end and some at the other" {
           dials.at(dial) = if (ends >> i) % 2 == 0 { -10 } else { 10 }
         }
 
-        expect_tidy(fit(sketch, dials, band, common))
+        expect_tidy(fit(sketch, kind.own_things(), dials, band, common))
       }
     }
   }
@@ -102,7 +104,9 @@ test "so are they at any settings" (
   set_time_limit(120s)
   sketch = kind.sketch()
   common = agree([own_widths(sketch, dials), own_widths(other.sketch(), others_dials)])
-  for band in Band.all { expect_tidy(fit(sketch, dials, band, common)) }
+  for band in Band.all {
+    expect_tidy(fit(sketch, kind.own_things(), dials, band, common))
+  }
 }
 
 test "every dial changes its own part of every kind, in both directions" {
@@ -111,11 +115,11 @@ test "every dial changes its own part of every kind, in both directions" {
   for kind in Species.all {
     sketch = kind.sketch()
     for dial in Dial.all {
-      plain = fit(sketch, Dials {}, dial.band, common)
+      plain = fit(sketch, kind.own_things(), Dials {}, dial.band, common)
       for setting in [-3, 3] {
         var dials = Dials {}
         dials.at(dial) = setting
-        expect fit(sketch, dials, dial.band, common) != plain
+        expect fit(sketch, kind.own_things(), dials, dial.band, common) != plain
       }
     }
   }

@@ -3,18 +3,21 @@ import ../rules/shape { Shape }
 import ./kit { puffs }
 import ./pen { box, disc, dot, solid, star, tube, twice }
 
-pub table Hat | noun: Str {
-  top_hat | "top hat"
-  crown | "crown"
-  witchs_hat | "witch’s hat"
-  party_hat | "party hat"
-  sailors_cap | "sailor’s cap"
-  tiara | "tiara"
-  pirates_hat | "pirate’s hat"
+// A hat was drawn for a head of its `size`, and comes `depth` down it. Both are in the pen's units.
+pub table Hat | noun: Str      | size: F64 | depth: Int {
+  no_hat      | "no hat"       | 100.0     | 0
+  top_hat     | "top hat"      | 100.0     | 10
+  crown       | "crown"        | 85.0      | 6
+  witchs_hat  | "witch’s hat"  | 90.0      | 22
+  party_hat   | "party hat"    | 100.0     | 8
+  sailors_cap | "sailor’s cap" | 100.0     | 10
+  tiara       | "tiara"        | 95.0      | 6
+  pirates_hat | "pirate’s hat" | 100.0     | 22
 }
 
 pub fn Hat.shapes(self) -> List<Shape> {
   match self {
+    :no_hat => []
     :top_hat => top_hat()
     :crown => crown()
     :witchs_hat => witchs_hat()

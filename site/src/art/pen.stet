@@ -103,6 +103,12 @@ pub fn flipped(shapes: [Shape]) -> List<Shape> {
   shapes.map(shape => shape.moved(point => point.mirrored()))
 }
 
+pub fn resized(shapes: [Shape], size: F64, to: Point = Point { x: 0, y: 0 }) -> List<Shape> {
+  shapes.map(shape => shape.moved(point => {
+    Point.near(F64(to.x) + F64(point.x) * size, F64(to.y) + F64(point.y) * size)
+  }))
+}
+
 // Reads the M, L, Q and C commands of an SVG path.
 pub fn follow(path: Str) -> List<Point> { spots_along(path).map(spot => spot.point()) }
 

@@ -4,29 +4,29 @@ import ./kit { puffs }
 import ./pen { box, disc, dot, line, oval, solid, star, tube, twice }
 
 pub table Prop | noun: Str {
-  anchor | "anchor"
-  balloon | "balloon"
-  broom | "broom"
-  bucket | "bucket"
-  cake | "cake"
-  egg | "egg"
-  fish | "fish"
-  flower | "flower"
-  handbag | "handbag"
-  honey_pot | "honey pot"
-  ice_cream | "ice cream"
-  jewel | "jewel"
-  light_bulb | "light bulb"
-  lollipop | "lollipop"
-  marshmallow | "marshmallow"
-  potion | "potion"
-  spanner | "spanner"
-  starfish | "starfish"
-  sword | "sword"
-  teacup | "teacup"
-  trumpet | "trumpet"
-  umbrella | "umbrella"
-  wand | "wand"
+  anchor       | "anchor"
+  balloon      | "balloon"
+  broom        | "broom"
+  bucket       | "bucket"
+  cake         | "cake"
+  egg          | "egg"
+  fish         | "fish"
+  flower       | "flower"
+  handbag      | "handbag"
+  honey_pot    | "honey pot"
+  ice_cream    | "ice cream"
+  jewel        | "jewel"
+  light_bulb   | "light bulb"
+  lollipop     | "lollipop"
+  marshmallow  | "marshmallow"
+  potion       | "potion"
+  spanner      | "spanner"
+  starfish     | "starfish"
+  sword        | "sword"
+  teacup       | "teacup"
+  trumpet      | "trumpet"
+  umbrella     | "umbrella"
+  wand         | "wand"
 }
 
 pub fn Prop.shapes(self) -> List<Shape> {

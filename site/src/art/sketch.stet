@@ -1,6 +1,7 @@
 // A creature as it's first drawn, before any dial is turned and before it's fitted to the others.
 import ../rules/layout { Band, Point }
 import ../rules/shape { Paint, Shape }
+import ./hats { Hat }
 import ./pen { at, flipped }
 
 // A head and a middle are measured from the center of the neck's cut, and legs from the waist's.
@@ -13,7 +14,14 @@ pub data PartSketch {
   attachments: List<Attachment>,
 }
 
-pub data Sketch { head: PartSketch, middle: PartSketch, legs: PartSketch }
+pub data Sketch {
+  head: PartSketch,
+  middle: PartSketch,
+  legs: PartSketch,
+  // About half the width of the head, for a borrowed hat to go by.
+  hat_size: F64,
+  has_flat_head: Bool = false,
+}
 
 pub fn Sketch.part(self, band: Band) -> read PartSketch {
   match band {
@@ -23,8 +31,8 @@ pub fn Sketch.part(self, band: Band) -> read PartSketch {
   }
 }
 
-// The role says which dials move an attachment.
-pub type Role = eye | hat | arm | leg | trim
+// The role says which dials move an attachment, and which choice it shows with.
+pub type Role = eye | hat(Hat) | arm | leg | trim
 
 // Something stiff that's fixed to a part. Its shapes are measured from its joint.
 pub data Attachment {
@@ -42,8 +50,13 @@ pub fn eye(x: F64, y: F64, shapes: [Shape]) -> Attachment {
   Attachment { name: "eye", role: :eye, joint: at(x, y), shapes, is_in_front: true }
 }
 
-pub fn hat(name: Str, x: F64, y: F64, shapes: [Shape]) -> Attachment {
-  Attachment { name, role: :hat, joint: at(x, y), shapes }
+pub fn hat(own: Hat, y: F64, over: [Shape] = []) -> Attachment {
+  Attachment { name: own.noun, role: :hat(own), joint: at(0, y), shapes: over + own.shapes() }
+}
+
+// A comb, a horn or the like, which shows while there's no hat.
+pub fn crest(name: Str, x: F64, y: F64, shapes: [Shape]) -> Attachment {
+  Attachment { name, role: :hat(:no_hat), joint: at(x, y), shapes }
 }
 
 pub fn arm(name: Str, x: F64, y: F64, shapes: [Shape]) -> Attachment {

@@ -1,6 +1,8 @@
 // The kinds of creature that a character can be.
 import json { Json }
 import ./colors { Coat }
+import ./hats { Hat }
+import ./outfit { Outfit }
 import ./sketch { Sketch }
 import ./species/ballerina
 import ./species/bee
@@ -15,22 +17,24 @@ import ./species/skeleton
 import ./species/tiger
 import ./species/witch
 
-pub table Species | label: Str  | coat: Coat | given_name: Str {
-  skeleton        | "Skeleton"  | :midnight  | "Skelibop"
-  diver           | "Diver"     | :lagoon    | "Bubbleglug"
-  hen             | "Hen"       | :custard   | "Cluckledoo"
-  robot           | "Robot"     | :puddle    | "Bleepotron"
-  frog            | "Frog"      | :pea       | "Ribbiton"
-  witch           | "Witch"     | :plum      | "Hexabel"
-  tiger           | "Tiger"     | :marmalade | "Growlypaws"
-  octopus         | "Octopus"   | :bubblegum | "Squishypod"
-  dragon          | "Dragon"    | :tomato    | "Scorchimus"
-  ballerina       | "Ballerina" | :bubblegum | "Twirlarina"
-  pirate          | "Pirate"    | :tomato    | "Yohobeard"
-  bee             | "Bee"       | :custard   | "Buzzywig"
+pub table Species | label: Str  | coat: Coat | given_name: Str | hat: Hat {
+  skeleton        | "Skeleton"  | :midnight  | "Skelibop"      | :top_hat
+  diver           | "Diver"     | :lagoon    | "Bubbleglug"    | :no_hat
+  hen             | "Hen"       | :custard   | "Cluckledoo"    | :no_hat
+  robot           | "Robot"     | :puddle    | "Bleepotron"    | :no_hat
+  frog            | "Frog"      | :pea       | "Ribbiton"      | :crown
+  witch           | "Witch"     | :plum      | "Hexabel"       | :witchs_hat
+  tiger           | "Tiger"     | :marmalade | "Growlypaws"    | :party_hat
+  octopus         | "Octopus"   | :bubblegum | "Squishypod"    | :sailors_cap
+  dragon          | "Dragon"    | :tomato    | "Scorchimus"    | :no_hat
+  ballerina       | "Ballerina" | :bubblegum | "Twirlarina"    | :tiara
+  pirate          | "Pirate"    | :tomato    | "Yohobeard"     | :pirates_hat
+  bee             | "Bee"       | :custard   | "Buzzywig"      | :no_hat
 }
 
 pub Species is Json
+
+pub fn Species.own_things(self) -> Outfit { Outfit { hat: @hat } }
 
 pub fn Species.sketch(self) -> Sketch {
   match self {

@@ -1,11 +1,12 @@
 // A ballerina on her toes, with a wand and a flower.
-import ../hats { Hat }
 import ../kit { hand, puffs, round_eye }
 import ../pen { box, disc, dot, follow, line, solid, star, tube, twice }
 import ../props { Prop }
-import ../sketch { PartSketch, Sketch, arm, eye, hat, leg, trim }
+import ../sketch { PartSketch, Sketch, arm, crest, eye, hat, leg, trim }
 
-pub fn sketch() -> Sketch { Sketch { head: head(), middle: middle(), legs: legs() } }
+pub fn sketch() -> Sketch {
+  Sketch { head: head(), middle: middle(), legs: legs(), hat_size: 95 }
+}
 
 fn head() -> PartSketch {
   bun = puffs(:ink, [(-24, -42, 28), (0, -60, 28), (24, -42, 28), (0, -26, 34)])
@@ -27,7 +28,7 @@ fn head() -> PartSketch {
       ],
     attachments: trim("ear", 94, -128, ear).pair()
       + eye(37, -138, lashes).pair()
-      + [hat(Hat.tiara.noun, 0, -232, bun + Hat.tiara.shapes()).in_front()],
+      + [hat(:tiara, -232, over: bun).in_front(), crest("bun", 0, -232, bun).in_front()],
   }
 }
 

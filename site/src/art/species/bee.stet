@@ -3,9 +3,11 @@ import ../../rules/shape { Shape }
 import ../kit { hand, round_eye }
 import ../pen { box, disc, dot, follow, line, oval, solid, tube, twice }
 import ../props { Prop }
-import ../sketch { PartSketch, Sketch, arm, eye, hat, leg, trim }
+import ../sketch { PartSketch, Sketch, arm, crest, eye, leg, trim }
 
-pub fn sketch() -> Sketch { Sketch { head: head(), middle: middle(), legs: legs() } }
+pub fn sketch() -> Sketch {
+  Sketch { head: head(), middle: middle(), legs: legs(), hat_size: 110 }
+}
 
 fn head() -> PartSketch {
   feeler = [tube(:slate, "M 0 8 C 0 -50 30 -90 70 -76", 10, 8), disc(:coat, 76, -72, 19)]
@@ -19,7 +21,7 @@ fn head() -> PartSketch {
       line("M -44 -96 Q 0 -50 44 -96"),
       disc(:orange, 0, -112, 11),
     ] + twice([dot(:pink, 76, -102, 16)]),
-    attachments: hat("feeler", 36, -224, feeler).pair() + eye(46, -148, round_eye(31)).pair(),
+    attachments: crest("feeler", 36, -224, feeler).pair() + eye(46, -148, round_eye(31)).pair(),
   }
 }
 
@@ -42,7 +44,9 @@ fn middle() -> PartSketch {
     ],
     attachments: trim("wing", 70, 104, wings).pair() + [
       arm("honey pot", 96, 170, thin_arm).ending(126, 60, Prop.honey_pot.shapes() + hand(:white)),
-      arm("umbrella", 96, 170, thin_arm).ending(126, 60, Prop.umbrella.shapes() + hand(:white)).on_left(),
+      arm("umbrella", 96, 170, thin_arm)
+        .ending(126, 60, Prop.umbrella.shapes() + hand(:white))
+        .on_left(),
     ],
   }
 }

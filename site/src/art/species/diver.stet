@@ -2,9 +2,11 @@
 import ../kit { hand, round_eye }
 import ../pen { box, disc, dot, follow, line, oval, solid, star, tube, twice }
 import ../props { Prop }
-import ../sketch { PartSketch, Sketch, arm, eye, hat, leg, trim }
+import ../sketch { PartSketch, Sketch, arm, crest, eye, leg, trim }
 
-pub fn sketch() -> Sketch { Sketch { head: head(), middle: middle(), legs: legs() } }
+pub fn sketch() -> Sketch {
+  Sketch { head: head(), middle: middle(), legs: legs(), hat_size: 115 }
+}
 
 fn head() -> PartSketch {
   air_hose = [
@@ -39,7 +41,7 @@ fn head() -> PartSketch {
       + [oval(:pink, 0, -132, 12, 10), dot(:ink, 0, -221, 4), dot(:ink, 0, -67, 4)],
     attachments: eye(23, -160, round_eye(16)).pair()
       + trim("porthole", 112, -140, [box(:gold, 6, 0, 34, 70, corner: 12)]).pair()
-      + [hat("air hose", 0, -240, air_hose)],
+      + [crest("air hose", 0, -240, air_hose)],
   }
 }
 

@@ -3,9 +3,11 @@ import ../../rules/shape { Shape }
 import ../kit { hand, round_eye }
 import ../pen { box, disc, dot, follow, line, oval, solid, star, tube, twice }
 import ../props { Prop }
-import ../sketch { PartSketch, Sketch, arm, eye, hat, leg, trim }
+import ../sketch { PartSketch, Sketch, arm, crest, eye, leg, trim }
 
-pub fn sketch() -> Sketch { Sketch { head: head(), middle: middle(), legs: legs() } }
+pub fn sketch() -> Sketch {
+  Sketch { head: head(), middle: middle(), legs: legs(), hat_size: 90 }
+}
 
 fn head() -> PartSketch {
   horn = [
@@ -30,7 +32,7 @@ fn head() -> PartSketch {
       solid(:gold, "M 0 -236 L 13 -208 L 0 -196 L -13 -208"),
     ] + twice([oval(:ink, 30, -118, 8, 11), solid(:white, "M 30 -77 L 44 -54 L 52 -83")]),
     attachments: trim("frill", 80, -166, frill).pair()
-      + hat("horn", 48, -220, horn).pair()
+      + crest("horn", 48, -220, horn).pair()
       + eye(42, -172, round_eye(24)).pair(),
   }
 }
@@ -53,7 +55,8 @@ fn middle() -> PartSketch {
       ),
     ] + plates([(24, 28), (66, 38), (112, 52), (160, 65), (210, 72), (260, 74)]),
     attachments: trim("wing", 70, 104, wing).pair() + [
-      arm("marshmallow", 92, 150, short_arm).ending(126, 76, Prop.marshmallow.shapes() + hand(:coat)),
+      arm("marshmallow", 92, 150, short_arm)
+        .ending(126, 76, Prop.marshmallow.shapes() + hand(:coat)),
       arm("jewel", 92, 150, short_arm).ending(126, 76, Prop.jewel.shapes() + hand(:coat)).on_left(),
     ],
   }

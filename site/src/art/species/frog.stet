@@ -1,12 +1,13 @@
 // A frog prince in spotted trunks, with a trumpet and an ice cream.
 import ../../rules/shape { Shape }
-import ../hats { Hat }
 import ../kit { round_eye }
 import ../pen { box, disc, dot, follow, line, oval, solid, tube, twice }
 import ../props { Prop }
 import ../sketch { PartSketch, Sketch, arm, eye, hat, leg }
 
-pub fn sketch() -> Sketch { Sketch { head: head(), middle: middle(), legs: legs() } }
+pub fn sketch() -> Sketch {
+  Sketch { head: head(), middle: middle(), legs: legs(), hat_size: 110 }
+}
 
 fn head() -> PartSketch {
   PartSketch {
@@ -17,7 +18,7 @@ fn head() -> PartSketch {
       solid(:pink, "M -36 -60 C -30 -86 30 -86 36 -60 Q 0 -46 -36 -60"),
     ] + twice([dot(:ink, 14, -138, 5), dot(:pink, 112, -134, 15)]),
     attachments: eye(76, -198, [disc(:coat, 0, 0, 43)] + round_eye(30)).pair()
-      + [hat(Hat.crown.noun, 0, -202, Hat.crown.shapes())],
+      + [hat(:crown, -202)],
   }
 }
 
@@ -35,7 +36,9 @@ fn middle() -> PartSketch {
       + [disc(:red, 0, 46, 12)],
     attachments: [
       arm("trumpet", 78, 104, thin_arm).ending(140, 86, Prop.trumpet.shapes() + fingers()),
-      arm("ice cream", 78, 104, thin_arm).ending(140, 86, Prop.ice_cream.shapes() + fingers()).on_left(),
+      arm("ice cream", 78, 104, thin_arm)
+        .ending(140, 86, Prop.ice_cream.shapes() + fingers())
+        .on_left(),
     ],
   }
 }

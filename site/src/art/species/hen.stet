@@ -3,9 +3,11 @@ import ../../rules/shape { Shape }
 import ../kit { puffs, round_eye }
 import ../pen { box, disc, dot, follow, line, oval, solid, tube, twice }
 import ../props { Prop }
-import ../sketch { PartSketch, Sketch, arm, eye, hat, leg, trim }
+import ../sketch { PartSketch, Sketch, arm, crest, eye, leg, trim }
 
-pub fn sketch() -> Sketch { Sketch { head: head(), middle: middle(), legs: legs() } }
+pub fn sketch() -> Sketch {
+  Sketch { head: head(), middle: middle(), legs: legs(), hat_size: 95 }
+}
 
 fn head() -> PartSketch {
   comb = puffs(:red, [(-44, -16, 26), (-18, -50, 28), (20, -54, 28), (46, -18, 26), (0, -10, 34)])
@@ -18,7 +20,7 @@ fn head() -> PartSketch {
     side: follow("M 0 -236 C 60 -236 96 -190 96 -136 C 96 -80 52 -56 52 0"),
     markings: twice([dot(:pink, 64, -116, 16), feather(30, -26)]),
     attachments: eye(40, -168, round_eye(25)).pair()
-      + [hat("comb", 0, -230, comb), trim("beak", 0, -122, beak).in_front()],
+      + [crest("comb", 0, -230, comb), trim("beak", 0, -122, beak).in_front()],
   }
 }
 

@@ -1,12 +1,13 @@
 // An octopus in a sailor's suit. Four of its arms are on its middle, and it stands on the rest.
 import ../../rules/shape { Shape }
-import ../hats { Hat }
 import ../kit { round_eye }
 import ../pen { box, disc, dot, follow, line, oval, solid, star, tube, twice }
 import ../props { Prop }
 import ../sketch { PartSketch, Sketch, arm, eye, hat, leg }
 
-pub fn sketch() -> Sketch { Sketch { head: head(), middle: middle(), legs: legs() } }
+pub fn sketch() -> Sketch {
+  Sketch { head: head(), middle: middle(), legs: legs(), hat_size: 125 }
+}
 
 fn head() -> PartSketch {
   PartSketch {
@@ -19,7 +20,7 @@ fn head() -> PartSketch {
       oval(:dark_coat, 0, -64, 25, 22),
       oval(:ink, 0, -64, 11, 10),
     ] + twice([dot(:light_coat, 80, -94, 15)]),
-    attachments: eye(46, -136, round_eye(34)).pair() + [hat(Hat.sailors_cap.noun, 0, -246, Hat.sailors_cap.shapes()).in_front()],
+    attachments: eye(46, -136, round_eye(34)).pair() + [hat(:sailors_cap, -246).in_front()],
   }
 }
 

@@ -1,11 +1,12 @@
 // A pirate with a hook, a wooden leg and a sword.
-import ../hats { Hat }
 import ../kit { hand, round_eye }
 import ../pen { box, disc, dot, follow, line, oval, solid, tube, twice }
 import ../props { Prop }
 import ../sketch { PartSketch, Sketch, arm, eye, hat, leg, trim }
 
-pub fn sketch() -> Sketch { Sketch { head: head(), middle: middle(), legs: legs() } }
+pub fn sketch() -> Sketch {
+  Sketch { head: head(), middle: middle(), legs: legs(), hat_size: 105 }
+}
 
 fn head() -> PartSketch {
   PartSketch {
@@ -31,7 +32,7 @@ fn head() -> PartSketch {
       trim("ear", 92, -152, [disc(:skin, 6, 0, 18)]).on_left(),
       eye(38, -160, round_eye(22)),
       eye(38, -158, [oval(:ink, 0, 0, 25, 22)]).on_left(),
-      hat(Hat.pirates_hat.noun, 0, -204, Hat.pirates_hat.shapes()).in_front(),
+      hat(:pirates_hat, -204).in_front(),
     ],
   }
 }

@@ -2,9 +2,11 @@
 import ../../rules/shape { Shape }
 import ../pen { box, disc, dot, follow, line, oval, solid, tube, twice }
 import ../props { Prop }
-import ../sketch { PartSketch, Sketch, arm, eye, hat, leg, trim }
+import ../sketch { PartSketch, Sketch, arm, crest, eye, leg, trim }
 
-pub fn sketch() -> Sketch { Sketch { head: head(), middle: middle(), legs: legs() } }
+pub fn sketch() -> Sketch {
+  Sketch { head: head(), middle: middle(), legs: legs(), hat_size: 115, has_flat_head: true }
+}
 
 fn head() -> PartSketch {
   lens = [
@@ -38,7 +40,7 @@ fn head() -> PartSketch {
       ]),
     attachments: eye(50, -168, lens).pair()
       + trim("ear", 112, -140, ear).pair()
-      + [hat("aerial", 0, -226, aerial)],
+      + [crest("aerial", 0, -226, aerial)],
   }
 }
 

@@ -1,12 +1,13 @@
 // A skeleton in a dark suit, with a top hat and a cup of tea.
 import ../../rules/shape { Shape }
-import ../hats { Hat }
 import ../kit { hand, puffs, shoe }
 import ../pen { box, disc, dot, follow, line, oval, patch, solid, tube, twice }
 import ../props { Prop }
 import ../sketch { PartSketch, Sketch, arm, eye, hat, leg }
 
-pub fn sketch() -> Sketch { Sketch { head: head(), middle: middle(), legs: legs() } }
+pub fn sketch() -> Sketch {
+  Sketch { head: head(), middle: middle(), legs: legs(), hat_size: 110 }
+}
 
 fn head() -> PartSketch {
   socket = [oval(:ink, 0, 0, 28, 31), dot(:white, -4, 4, 9)]
@@ -24,7 +25,7 @@ fn head() -> PartSketch {
       line("M 0 -79 L 0 -51"),
       line("M -66 -216 L -52 -202 L -58 -192"),
     ] + twice([line("M 20 -80 L 21 -53"), line("M 40 -84 L 42 -58")]),
-    attachments: eye(46, -150, socket).pair() + [hat(Hat.top_hat.noun, 0, -232, Hat.top_hat.shapes()).in_front()],
+    attachments: eye(46, -150, socket).pair() + [hat(:top_hat, -232).in_front()],
   }
 }
 
@@ -43,7 +44,9 @@ fn middle() -> PartSketch {
     markings: twice(ribs) + spine + [tube(:white, "M 0 70 L 0 192", 24, 18)],
     attachments: [
       arm("teacup", 90, 76, bones).ending(136, 106, hand(:white) + Prop.teacup.shapes()),
-      arm("lollipop", 90, 76, bones).ending(136, 106, Prop.lollipop.shapes() + hand(:white)).on_left(),
+      arm("lollipop", 90, 76, bones)
+        .ending(136, 106, Prop.lollipop.shapes() + hand(:white))
+        .on_left(),
     ],
   }
 }

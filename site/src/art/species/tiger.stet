@@ -1,12 +1,13 @@
 // A tiger at a party, with a balloon and a slice of cake.
 import ../../rules/shape { Shape }
-import ../hats { Hat }
 import ../kit { round_eye }
 import ../pen { disc, dot, follow, line, oval, patch, solid, tube, twice }
 import ../props { Prop }
 import ../sketch { PartSketch, Sketch, arm, eye, hat, leg, trim }
 
-pub fn sketch() -> Sketch { Sketch { head: head(), middle: middle(), legs: legs() } }
+pub fn sketch() -> Sketch {
+  Sketch { head: head(), middle: middle(), legs: legs(), hat_size: 115 }
+}
 
 fn head() -> PartSketch {
   whiskers = [line("M 0 0 L 96 -14"), line("M 0 12 L 98 18")]
@@ -30,7 +31,7 @@ fn head() -> PartSketch {
     attachments: trim("ear", 82, -200, ear).pair()
       + eye(47, -158, round_eye(24)).pair()
       + trim("whiskers", 46, -98, whiskers).in_front().pair()
-      + [hat(Hat.party_hat.noun, 0, -230, Hat.party_hat.shapes()).in_front()],
+      + [hat(:party_hat, -230).in_front()],
   }
 }
 

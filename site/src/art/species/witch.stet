@@ -1,11 +1,12 @@
 // A witch in striped stockings, with a broom and a potion.
-import ../hats { Hat }
 import ../kit { hand, round_eye }
 import ../pen { box, disc, dot, follow, line, solid, star, tube, twice }
 import ../props { Prop }
 import ../sketch { PartSketch, Sketch, arm, eye, hat, leg, trim }
 
-pub fn sketch() -> Sketch { Sketch { head: head(), middle: middle(), legs: legs() } }
+pub fn sketch() -> Sketch {
+  Sketch { head: head(), middle: middle(), legs: legs(), hat_size: 105 }
+}
 
 fn head() -> PartSketch {
   hair = [
@@ -29,7 +30,7 @@ fn head() -> PartSketch {
     ],
     attachments: trim("hair", 70, -176, hair).pair()
       + eye(35, -152, round_eye(22)).pair()
-      + [trim("nose", 0, -120, nose).in_front(), hat(Hat.witchs_hat.noun, 0, -198, Hat.witchs_hat.shapes()).in_front()],
+      + [trim("nose", 0, -120, nose).in_front(), hat(:witchs_hat, -198).in_front()],
   }
 }
 

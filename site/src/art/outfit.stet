@@ -1,0 +1,46 @@
+// What a character wears and holds, and what that makes of its kind's sketch.
+import ../rules/layout { Band, Cut, Point }
+import ./hats { Hat }
+import ./pen { resized }
+import ./sketch { Attachment, Sketch }
+
+pub data Outfit { hat: Hat }
+
+// All that's fixed to one part, from the back to the front. What the kind was drawn with is used as
+// it is, and anything else is borrowed.
+pub fn Outfit.attachments(self, sketch: Sketch, band: Band) -> List<Attachment> {
+  drawn = sketch.part(band).attachments.filter(it => @shows(it))
+  match band {
+    // The eyes come after a borrowed hat, so however large the two grow, it can't hide a pupil.
+    :head if not drawn.any(it => it.role is :hat(_)) => borrowed_hat(@hat, sketch) + drawn
+    else => drawn
+  }
+}
+
+fn Outfit.shows(self, attachment: Attachment) -> Bool {
+  match attachment.role {
+    :hat(hat) => hat == @hat
+    else => true
+  }
+}
+
+// Before any dial is turned, a borrowed hat reaches no higher than this. That leaves room to grow.
+const highest = 360
+
+fn borrowed_hat(hat: Hat, sketch: Sketch) -> List<Attachment> {
+  shapes = hat.shapes()
+  top = shapes.flat_map(shape => shape.points.map(it => it.y)).min() else return []
+  depth = if sketch.has_flat_head { 0 } else { 10 * hat.depth }
+  joint = Point { x: 0, y: sketch.head.side[0].y + depth }
+  headroom = Cut.neck.y + joint.y - highest
+  size = min(sketch.hat_size / hat.size, F64(headroom) / F64(-top))
+  [
+    Attachment {
+      name: hat.noun,
+      role: :hat(hat),
+      joint,
+      shapes: resized(shapes, size),
+      is_in_front: true,
+    },
+  ]
+}
