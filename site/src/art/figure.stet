@@ -102,7 +102,7 @@ fn posed(attachment: Attachment, joint: Point, dials: Dials) -> Piece {
     :hat(_) => Piece { ..piece, shapes: on_head(shapes, factor(dials.hat, 0.6, 1.8), dials) }
     :trim if joint.y < Cut.neck.y => Piece { ..piece, shapes: on_head(shapes, 1.0, dials) }
     :trim => piece
-    :arm => Piece {
+    :arm | :holder(_) => Piece {
       ..piece,
       hand: end,
       prop: resized(end_shapes, factor(dials.props, 0.6, 1.7)),

@@ -13,7 +13,7 @@ fn widths_at(setting: Setting) -> List<Widths> {
   Species.all.map(kind => own_widths(kind.sketch(), all_at(setting)))
 }
 
-fn extremes() -> List<Widths> {
+pub fn extremes() -> List<Widths> {
   all = widths_at(-10) + widths_at(10)
   (necks, waists) = (all.map(it => it.neck).sorted(), all.map(it => it.waist).sorted())
   [

@@ -2,9 +2,20 @@
 import ../rules/layout { Band, Cut, Point }
 import ./hats { Hat }
 import ./pen { resized }
+import ./props { Prop }
 import ./sketch { Attachment, Sketch }
 
-pub data Outfit { hat: Hat }
+// These are as she sees them.
+pub type Hand = left | right
+
+pub data Outfit { hat: Hat, left: Prop, right: Prop }
+
+pub fn Outfit.held(self, hand: Hand) -> edit Prop {
+  match hand {
+    :left => @left
+    :right => @right
+  }
+}
 
 // All that's fixed to one part, from the back to the front. What the kind was drawn with is used as
 // it is, and anything else is borrowed.
@@ -13,6 +24,10 @@ pub fn Outfit.attachments(self, sketch: Sketch, band: Band) -> List<Attachment> 
   match band {
     // The eyes come after a borrowed hat, so however large the two grow, it can't hide a pupil.
     :head if not drawn.any(it => it.role is :hat(_)) => borrowed_hat(@hat, sketch) + drawn
+    :middle => drawn
+      + [Hand.right, :left]
+        .filter(hand => not drawn.any(it => it.role is :holder(_) and side_of(it) == hand))
+        .map(hand => borrowed_prop(@held(hand), hand, sketch))
     else => drawn
   }
 }
@@ -20,8 +35,18 @@ pub fn Outfit.attachments(self, sketch: Sketch, band: Band) -> List<Attachment> 
 fn Outfit.shows(self, attachment: Attachment) -> Bool {
   match attachment.role {
     :hat(hat) => hat == @hat
+    :holder(prop) => prop == @held(side_of(attachment))
     else => true
   }
+}
+
+fn side_of(attachment: Attachment) -> Hand {
+  if attachment.joint.x < 0 { :left } else { :right }
+}
+
+fn borrowed_prop(prop: Prop, hand: Hand, sketch: Sketch) -> Attachment {
+  arm = sketch.limb.holding(prop)
+  if hand == :left { arm.on_left() } else { arm }
 }
 
 // Before any dial is turned, a borrowed hat reaches no higher than this. That leaves room to grow.

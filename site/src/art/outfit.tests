@@ -1,7 +1,8 @@
 import ../rules/seams { Widths }
-import ../rules/shape { Shape }
-import ./dials { Dials }
-import ./figure { Part, fit }
+import ../rules/shape { Shape, pen_width }
+import ../rules/tuck { Tucked }
+import ./dials { Dials, Setting }
+import ./figure { Part, extremes, fit }
 import ./species { Species }
 
 const sample_widths = Widths { neck: 20, waist: 41 }
@@ -77,6 +78,95 @@ fn expect_worn(kind: Species, hat: Hat, part: Part) {
   worn = part.pieces[at]
   expect overlaps(part.outline.right + part.outline.left.reversed(), worn.shapes)
   expect worn.size >= 50 and worn.shapes.all(shape => shape.points.all(it => it.y <= 3500))
-  if hat == kind.hat { return }
+  if hat == kind.own_things().hat { return }
   expect part.pieces[at..].count(it => it.wish.name == "eye" and it.behind_body().is_empty()) == 2
+}
+
+fn arms_of(kind: Species, left: Prop, right: Prop) -> List<Attachment> {
+  Outfit { hat: :no_hat, left, right }.attachments(kind.sketch(), :middle)
+}
+
+test "the hook shows just while the pirate's left hand is empty" {
+  expect arms_of(:pirate, :nothing, :nothing).map(it => (it.name, it.joint.x < 0))
+    == [("hook", true), ("arm", false)]
+  expect arms_of(:pirate, :balloon, :sword).map(it => (it.name, it.joint.x < 0))
+    == [("sword", false), ("balloon", true)]
+}
+
+test "the octopus's lower tentacles stay empty" {
+  expect arms_of(:octopus, :sword, :umbrella).map(it => (it.name, it.end_shapes.is_empty()))
+    == [("tentacle", true), ("tentacle", true), ("umbrella", false), ("sword", false)]
+}
+
+fn distance(point: Point, a: Point, b: Point) -> F64 {
+  (x, y, dx, dy) = (F64(point.x - a.x), F64(point.y - a.y), F64(b.x - a.x), F64(b.y - a.y))
+  along = if a == b { 0.0 } else { ((x * dx + y * dy) / (dx * dx + dy * dy)).clamp(0.0, 1.0) }
+  (x - along * dx).hypot(y - along * dy)
+}
+
+// They overlap, or no more than `paper` shows between their lines. Each point has been rounded.
+fn touches(one: [Shape], other: [Shape], paper: Int = 0) -> Bool {
+  if one.any(it => it.style != :line and overlaps(it.points, other)) { return true }
+  others = other.flat_map(it => it.points)
+  for shape in one {
+    for i in 1..shape.points.size {
+      (a, b) = (shape.points[i - 1], shape.points[i])
+      if others.any(it => distance(it, a, b) <= F64(pen_width + paper + 2)) { return true }
+    }
+  }
+
+  false
+}
+
+fn expect_held(kind: Species, prop: Prop, dials: Dials, holder: Tucked) {
+  (arm, end, drawn) = (holder.behind_body(), holder.before_body(), prop.shapes())
+  (held, hand) = if prop.hold == :plate {
+    (end[end.size - drawn.size..], end[..end.size - drawn.size])
+  } else {
+    (end[..drawn.size], end[drawn.size..])
+  }
+
+  expect holder.size >= 50
+  expect holder.shapes.all(shape => shape.points.all(it => 3700 <= it.y <= 6600))
+
+  // It's upright, so what was drawn highest is still the highest.
+  (before, after) = (drawn.flat_map(it => it.points), held.flat_map(it => it.points))
+  top = before.find(before.min_by(it => it.y) else panic("it's empty")) else panic("it's there")
+  expect after.all(it => it.y >= after[top].y)
+
+  if not hand.is_empty() {
+    expect touches(arm, hand) and touches(hand, held)
+  } else if kind == :octopus and prop == :starfish and holder.wish.joint.x > 0 and dials.props > 0 {
+    // This one has always lifted by a hair as it grows, and has to print as it did. See README.md.
+    expect touches(held, arm, paper: 20)
+  } else {
+    expect touches(held, arm)
+  }
+}
+
+fn expect_each_prop_held(kind: Species, dials: Dials, common: Widths) {
+  sketch = kind.sketch()
+  for prop in Prop.all[1..] {
+    part = fit(sketch, Outfit { hat: :no_hat, left: prop, right: prop }, dials, :middle, common)
+    holders = part.pieces.filter(it => it.wish.name == prop.noun)
+    expect holders.map(it => it.wish.joint.x < 0).sorted() == [false, true]
+    for holder in holders { expect_held(kind, prop, dials, holder) }
+  }
+}
+
+test "every prop stays upright in every hand, and 2 mm from the cuts" {
+  set_time_limit(120s)
+  kind = Species.all[each(0..Species.all.size)]
+  settings: List<Setting> = [-10, 0, 10]
+  for common in extremes() + [sample_widths] {
+    for i in 0..81 {
+      (head, belly) = (settings[i / 27], settings[i / 9 % 3])
+      (arms, props) = (settings[i / 3 % 3], settings[i % 3])
+      expect_each_prop_held(kind, Dials { head, belly, arms, props }, common)
+    }
+  }
+}
+
+test "so does it at any settings" (kind: Species, dials: Dials) {
+  expect_each_prop_held(kind, dials, sample_widths)
 }

@@ -3,34 +3,40 @@ import ../rules/shape { Shape }
 import ./kit { puffs }
 import ./pen { box, disc, dot, line, oval, solid, star, tube, twice }
 
-pub table Prop | noun: Str {
-  anchor       | "anchor"
-  balloon      | "balloon"
-  broom        | "broom"
-  bucket       | "bucket"
-  cake         | "cake"
-  egg          | "egg"
-  fish         | "fish"
-  flower       | "flower"
-  handbag      | "handbag"
-  honey_pot    | "honey pot"
-  ice_cream    | "ice cream"
-  jewel        | "jewel"
-  light_bulb   | "light bulb"
-  lollipop     | "lollipop"
-  marshmallow  | "marshmallow"
-  potion       | "potion"
-  spanner      | "spanner"
-  starfish     | "starfish"
-  sword        | "sword"
-  teacup       | "teacup"
-  trumpet      | "trumpet"
-  umbrella     | "umbrella"
-  wand         | "wand"
+// What a prop is held by. The fingers go in front of it, unless it rests on them as a plate does.
+pub type Hold = handle | strap | base | plate
+
+// The `gap` is how far above the middle of the hand a base or a plate is drawn.
+pub table Prop | noun: Str     | hold: Hold | gap: F64 {
+  nothing      | "nothing"     | :base      | 0.0
+  anchor       | "anchor"      | :handle    | 0.0
+  balloon      | "balloon"     | :handle    | 0.0
+  broom        | "broom"       | :handle    | 0.0
+  bucket       | "bucket"      | :strap     | 0.0
+  cake         | "cake"        | :plate     | 15.0
+  egg          | "egg"         | :base      | 10.0
+  fish         | "fish"        | :handle    | 0.0
+  flower       | "flower"      | :handle    | 0.0
+  handbag      | "handbag"     | :strap     | 0.0
+  honey_pot    | "honey pot"   | :base      | 14.0
+  ice_cream    | "ice cream"   | :handle    | 0.0
+  jewel        | "jewel"       | :base      | 8.0
+  light_bulb   | "light bulb"  | :base      | 24.0
+  lollipop     | "lollipop"    | :handle    | 0.0
+  marshmallow  | "marshmallow" | :handle    | 0.0
+  potion       | "potion"      | :base      | 11.0
+  spanner      | "spanner"     | :handle    | 0.0
+  starfish     | "starfish"    | :plate     | 10.0
+  sword        | "sword"       | :handle    | 0.0
+  teacup       | "teacup"      | :plate     | 15.0
+  trumpet      | "trumpet"     | :handle    | 0.0
+  umbrella     | "umbrella"    | :handle    | 0.0
+  wand         | "wand"        | :handle    | 0.0
 }
 
 pub fn Prop.shapes(self) -> List<Shape> {
   match self {
+    :nothing => []
     :anchor => anchor()
     :balloon => balloon()
     :broom => broom()

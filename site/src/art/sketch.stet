@@ -2,7 +2,8 @@
 import ../rules/layout { Band, Point }
 import ../rules/shape { Paint, Shape }
 import ./hats { Hat }
-import ./pen { at, flipped }
+import ./pen { at, flipped, resized }
+import ./props { Prop }
 
 // A head and a middle are measured from the center of the neck's cut, and legs from the waist's.
 pub data PartSketch {
@@ -18,6 +19,7 @@ pub data Sketch {
   head: PartSketch,
   middle: PartSketch,
   legs: PartSketch,
+  limb: Limb,
   // About half the width of the head, for a borrowed hat to go by.
   hat_size: F64,
   has_flat_head: Bool = false,
@@ -32,7 +34,7 @@ pub fn Sketch.part(self, band: Band) -> read PartSketch {
 }
 
 // The role says which dials move an attachment, and which choice it shows with.
-pub type Role = eye | hat(Hat) | arm | leg | trim
+pub type Role = eye | hat(Hat) | arm | holder(Prop) | leg | trim
 
 // Something stiff that's fixed to a part. Its shapes are measured from its joint.
 pub data Attachment {
@@ -44,7 +46,7 @@ pub data Attachment {
   // A hand with its prop, or a foot, has a size of its own. It's measured from `end`.
   end: Point = Point { x: 0, y: 0 },
   end_shapes: List<Shape> = [],
-} where role == :arm or role == :leg or end_shapes.is_empty(), "Only an arm or a leg has an end."
+} where role is :arm | :holder(_) | :leg or end_shapes.is_empty(), "Only a limb has an end."
 
 pub fn eye(x: F64, y: F64, shapes: [Shape]) -> Attachment {
   Attachment { name: "eye", role: :eye, joint: at(x, y), shapes, is_in_front: true }
@@ -89,3 +91,27 @@ pub fn Attachment.on_left(self) -> Attachment {
 }
 
 pub fn Attachment.pair(self) -> List<Attachment> { [@on_left(), self] }
+
+// The arm that a kind holds things with.
+pub data Limb {
+  empty: Attachment,
+  // How far above the middle of the hand something can stand, and still be on it.
+  palm: F64 = 15.0,
+  // A wing or a tentacle has no fingers, so it wraps this round a handle.
+  wrap: List<Shape> = [],
+}
+
+pub fn Limb.holding(self, prop: Prop) -> Attachment {
+  hand = @empty.end_shapes
+  held = resized(prop.shapes(), 1.0, to: at(0, max(0.0, prop.gap - @palm)))
+  Attachment {
+    ..@empty,
+    name: if prop == :nothing { @empty.name } else { prop.noun },
+    role: :holder(prop),
+    end_shapes: match prop.hold {
+      :handle => held + hand + @wrap
+      :strap | :base => held + hand
+      :plate => hand + held
+    },
+  }
+}

@@ -1,7 +1,6 @@
 // The kinds of creature that a character can be.
 import json { Json }
 import ./colors { Coat }
-import ./hats { Hat }
 import ./outfit { Outfit }
 import ./sketch { Sketch }
 import ./species/ballerina
@@ -17,24 +16,39 @@ import ./species/skeleton
 import ./species/tiger
 import ./species/witch
 
-pub table Species | label: Str  | coat: Coat | given_name: Str | hat: Hat {
-  skeleton        | "Skeleton"  | :midnight  | "Skelibop"      | :top_hat
-  diver           | "Diver"     | :lagoon    | "Bubbleglug"    | :no_hat
-  hen             | "Hen"       | :custard   | "Cluckledoo"    | :no_hat
-  robot           | "Robot"     | :puddle    | "Bleepotron"    | :no_hat
-  frog            | "Frog"      | :pea       | "Ribbiton"      | :crown
-  witch           | "Witch"     | :plum      | "Hexabel"       | :witchs_hat
-  tiger           | "Tiger"     | :marmalade | "Growlypaws"    | :party_hat
-  octopus         | "Octopus"   | :bubblegum | "Squishypod"    | :sailors_cap
-  dragon          | "Dragon"    | :tomato    | "Scorchimus"    | :no_hat
-  ballerina       | "Ballerina" | :bubblegum | "Twirlarina"    | :tiara
-  pirate          | "Pirate"    | :tomato    | "Yohobeard"     | :pirates_hat
-  bee             | "Bee"       | :custard   | "Buzzywig"      | :no_hat
+pub table Species | label: Str  | coat: Coat | given_name: Str {
+  skeleton        | "Skeleton"  | :midnight  | "Skelibop"
+  diver           | "Diver"     | :lagoon    | "Bubbleglug"
+  hen             | "Hen"       | :custard   | "Cluckledoo"
+  robot           | "Robot"     | :puddle    | "Bleepotron"
+  frog            | "Frog"      | :pea       | "Ribbiton"
+  witch           | "Witch"     | :plum      | "Hexabel"
+  tiger           | "Tiger"     | :marmalade | "Growlypaws"
+  octopus         | "Octopus"   | :bubblegum | "Squishypod"
+  dragon          | "Dragon"    | :tomato    | "Scorchimus"
+  ballerina       | "Ballerina" | :bubblegum | "Twirlarina"
+  pirate          | "Pirate"    | :tomato    | "Yohobeard"
+  bee             | "Bee"       | :custard   | "Buzzywig"
 }
 
 pub Species is Json
 
-pub fn Species.own_things(self) -> Outfit { Outfit { hat: @hat } }
+pub fn Species.own_things(self) -> Outfit {
+  match self {
+    :skeleton => Outfit { hat: :top_hat, left: :lollipop, right: :teacup }
+    :diver => Outfit { hat: :no_hat, left: :anchor, right: :fish }
+    :hen => Outfit { hat: :no_hat, left: :handbag, right: :egg }
+    :robot => Outfit { hat: :no_hat, left: :spanner, right: :light_bulb }
+    :frog => Outfit { hat: :crown, left: :ice_cream, right: :trumpet }
+    :witch => Outfit { hat: :witchs_hat, left: :broom, right: :potion }
+    :tiger => Outfit { hat: :party_hat, left: :cake, right: :balloon }
+    :octopus => Outfit { hat: :sailors_cap, left: :bucket, right: :starfish }
+    :dragon => Outfit { hat: :no_hat, left: :jewel, right: :marshmallow }
+    :ballerina => Outfit { hat: :tiara, left: :flower, right: :wand }
+    :pirate => Outfit { hat: :pirates_hat, left: :nothing, right: :sword }
+    :bee => Outfit { hat: :no_hat, left: :umbrella, right: :honey_pot }
+  }
+}
 
 pub fn Species.sketch(self) -> Sketch {
   match self {

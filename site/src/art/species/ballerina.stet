@@ -1,11 +1,11 @@
 // A ballerina on her toes, with a wand and a flower.
 import ../kit { hand, puffs, round_eye }
 import ../pen { box, disc, dot, follow, line, solid, star, tube, twice }
-import ../props { Prop }
-import ../sketch { PartSketch, Sketch, arm, crest, eye, hat, leg, trim }
+import ../sketch { Limb, PartSketch, Sketch, arm, crest, eye, hat, leg, trim }
 
 pub fn sketch() -> Sketch {
-  Sketch { head: head(), middle: middle(), legs: legs(), hat_size: 95 }
+  limb = holding_arm()
+  Sketch { head: head(), middle: middle(limb), legs: legs(), limb, hat_size: 95 }
 }
 
 fn head() -> PartSketch {
@@ -32,9 +32,13 @@ fn head() -> PartSketch {
   }
 }
 
-fn middle() -> PartSketch {
+fn holding_arm() -> Limb {
   slender = [tube(:brown, "M 0 0 Q 60 110 136 86", 32, 20)]
     + puffs(:light_coat, [(12, -6, 24), (30, 14, 22), (12, 34, 22)])
+  Limb { empty: arm("arm", 82, 76, slender).ending(146, 84, hand(:brown)) }
+}
+
+fn middle(limb: Limb) -> PartSketch {
   PartSketch {
     side: follow("M 30 0 C 30 34 60 36 80 48 C 108 68 100 130 90 180 C 80 230 72 260 72 310"),
     markings: [
@@ -44,10 +48,7 @@ fn middle() -> PartSketch {
       line("M 32 122 L -26 160 L 21 200 L -16 240"),
       box(:dark_coat, 0, 278, 260, 26),
     ],
-    attachments: [
-      arm("wand", 82, 76, slender).ending(146, 84, Prop.wand.shapes() + hand(:brown)),
-      arm("flower", 82, 76, slender).ending(146, 84, Prop.flower.shapes() + hand(:brown)).on_left(),
-    ],
+    attachments: [limb.holding(:wand), limb.holding(:flower).on_left()],
   }
 }
 

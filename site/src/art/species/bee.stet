@@ -2,11 +2,11 @@
 import ../../rules/shape { Shape }
 import ../kit { hand, round_eye }
 import ../pen { box, disc, dot, follow, line, oval, solid, tube, twice }
-import ../props { Prop }
-import ../sketch { PartSketch, Sketch, arm, crest, eye, leg, trim }
+import ../sketch { Limb, PartSketch, Sketch, arm, crest, eye, leg, trim }
 
 pub fn sketch() -> Sketch {
-  Sketch { head: head(), middle: middle(), legs: legs(), hat_size: 110 }
+  limb = holding_arm()
+  Sketch { head: head(), middle: middle(limb), legs: legs(), limb, hat_size: 110 }
 }
 
 fn head() -> PartSketch {
@@ -25,7 +25,12 @@ fn head() -> PartSketch {
   }
 }
 
-fn middle() -> PartSketch {
+fn holding_arm() -> Limb {
+  thin_arm = [tube(:slate, "M 0 0 Q 60 80 116 62", 20, 16)]
+  Limb { empty: arm("arm", 96, 170, thin_arm).ending(126, 60, hand(:white)) }
+}
+
+fn middle(limb: Limb) -> PartSketch {
   wings = [
     tube(:sky, "M 0 10 L 96 26", 14, 62),
     tube(:sky, "M 0 0 L 110 -42", 16, 88),
@@ -33,7 +38,6 @@ fn middle() -> PartSketch {
     line("M 76 -29 L 112 -18"),
   ]
 
-  thin_arm = [tube(:slate, "M 0 0 Q 60 80 116 62", 20, 16)]
   PartSketch {
     side: follow("M 40 0 C 40 40 122 70 122 190 C 122 250 104 270 104 310"),
     markings: [110.0, 180.0, 250.0].map(y => stripe(y)) + [
@@ -42,12 +46,8 @@ fn middle() -> PartSketch {
         "M -100 20 L -60 -10 L 60 -10 L 100 20 Q 84 78 52 62 Q 28 92 0 70 Q -28 92 -52 62 Q -84 78 -100 20",
       ),
     ],
-    attachments: trim("wing", 70, 104, wings).pair() + [
-      arm("honey pot", 96, 170, thin_arm).ending(126, 60, Prop.honey_pot.shapes() + hand(:white)),
-      arm("umbrella", 96, 170, thin_arm)
-        .ending(126, 60, Prop.umbrella.shapes() + hand(:white))
-        .on_left(),
-    ],
+    attachments: trim("wing", 70, 104, wings).pair()
+      + [limb.holding(:honey_pot), limb.holding(:umbrella).on_left()],
   }
 }
 

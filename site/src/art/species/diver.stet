@@ -1,11 +1,11 @@
 // A deep-sea diver in a brass helmet and flippers, who has caught a fish and an anchor.
 import ../kit { hand, round_eye }
 import ../pen { box, disc, dot, follow, line, oval, solid, star, tube, twice }
-import ../props { Prop }
-import ../sketch { PartSketch, Sketch, arm, crest, eye, leg, trim }
+import ../sketch { Limb, PartSketch, Sketch, arm, crest, eye, leg, trim }
 
 pub fn sketch() -> Sketch {
-  Sketch { head: head(), middle: middle(), legs: legs(), hat_size: 115 }
+  limb = holding_arm()
+  Sketch { head: head(), middle: middle(limb), legs: legs(), limb, hat_size: 115 }
 }
 
 fn head() -> PartSketch {
@@ -45,8 +45,12 @@ fn head() -> PartSketch {
   }
 }
 
-fn middle() -> PartSketch {
+fn holding_arm() -> Limb {
   sleeve = [tube(:coat, "M 0 0 Q 56 96 114 94", 56, 44), line("M 34 84 Q 52 76 60 58")]
+  Limb { empty: arm("arm", 94, 78, sleeve).ending(138, 90, hand(:slate)) }
+}
+
+fn middle(limb: Limb) -> PartSketch {
   PartSketch {
     side: follow("M 54 0 C 54 24 80 28 98 42 C 130 68 126 130 122 180 C 118 240 108 270 108 310"),
     markings: [
@@ -58,10 +62,7 @@ fn middle() -> PartSketch {
       box(:brown, 0, 262, 300, 30),
       box(:gold, 0, 262, 40, 42),
     ] + twice([dot(:ink, 42, 80, 5), dot(:ink, 78, 60, 5), box(:slate, 70, 262, 36, 48)]),
-    attachments: [
-      arm("fish", 94, 78, sleeve).ending(138, 90, Prop.fish.shapes() + hand(:slate)),
-      arm("anchor", 94, 78, sleeve).ending(138, 90, Prop.anchor.shapes() + hand(:slate)).on_left(),
-    ],
+    attachments: [limb.holding(:fish), limb.holding(:anchor).on_left()],
   }
 }
 

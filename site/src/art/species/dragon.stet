@@ -2,11 +2,11 @@
 import ../../rules/shape { Shape }
 import ../kit { hand, round_eye }
 import ../pen { box, disc, dot, follow, line, oval, solid, star, tube, twice }
-import ../props { Prop }
-import ../sketch { PartSketch, Sketch, arm, crest, eye, leg, trim }
+import ../sketch { Limb, PartSketch, Sketch, arm, crest, eye, leg, trim }
 
 pub fn sketch() -> Sketch {
-  Sketch { head: head(), middle: middle(), legs: legs(), hat_size: 90 }
+  limb = holding_arm()
+  Sketch { head: head(), middle: middle(limb), legs: legs(), limb, hat_size: 90 }
 }
 
 fn head() -> PartSketch {
@@ -37,7 +37,12 @@ fn head() -> PartSketch {
   }
 }
 
-fn middle() -> PartSketch {
+fn holding_arm() -> Limb {
+  short_arm = [tube(:coat, "M 0 0 Q 50 80 112 76", 50, 34)]
+  Limb { empty: arm("arm", 92, 150, short_arm).ending(126, 76, hand(:coat)) }
+}
+
+fn middle(limb: Limb) -> PartSketch {
   wing = [
     solid(:gold, "M 0 10 L 90 -74 L 186 -40 Q 150 -30 152 4 Q 116 -6 104 30 Q 60 10 20 60"),
     line("M 90 -74 L 152 4"),
@@ -45,7 +50,6 @@ fn middle() -> PartSketch {
     tube(:dark_coat, "M 0 10 L 90 -74", 20, 14),
   ]
 
-  short_arm = [tube(:coat, "M 0 0 Q 50 80 112 76", 50, 34)]
   PartSketch {
     side: follow("M 48 0 C 48 60 128 100 128 210 C 128 256 116 274 116 310"),
     markings: [
@@ -54,11 +58,8 @@ fn middle() -> PartSketch {
         "M -26 -10 L 26 -10 C 26 90 96 170 66 330 L -66 330 C -96 170 -26 90 -26 -10",
       ),
     ] + plates([(24, 28), (66, 38), (112, 52), (160, 65), (210, 72), (260, 74)]),
-    attachments: trim("wing", 70, 104, wing).pair() + [
-      arm("marshmallow", 92, 150, short_arm)
-        .ending(126, 76, Prop.marshmallow.shapes() + hand(:coat)),
-      arm("jewel", 92, 150, short_arm).ending(126, 76, Prop.jewel.shapes() + hand(:coat)).on_left(),
-    ],
+    attachments: trim("wing", 70, 104, wing).pair()
+      + [limb.holding(:marshmallow), limb.holding(:jewel).on_left()],
   }
 }
 

@@ -2,11 +2,11 @@
 import ../../rules/shape { Shape }
 import ../kit { round_eye }
 import ../pen { box, disc, dot, follow, line, oval, solid, tube, twice }
-import ../props { Prop }
-import ../sketch { PartSketch, Sketch, arm, eye, hat, leg }
+import ../sketch { Limb, PartSketch, Sketch, arm, eye, hat, leg }
 
 pub fn sketch() -> Sketch {
-  Sketch { head: head(), middle: middle(), legs: legs(), hat_size: 110 }
+  limb = holding_arm()
+  Sketch { head: head(), middle: middle(limb), legs: legs(), limb, hat_size: 110 }
 }
 
 fn head() -> PartSketch {
@@ -22,8 +22,12 @@ fn head() -> PartSketch {
   }
 }
 
-fn middle() -> PartSketch {
+fn holding_arm() -> Limb {
   thin_arm = [tube(:coat, "M 0 0 C 40 60 60 110 126 92", 36, 22)]
+  Limb { empty: arm("arm", 78, 104, thin_arm).ending(140, 86, fingers()), palm: 10 }
+}
+
+fn middle(limb: Limb) -> PartSketch {
   PartSketch {
     side: follow("M 58 0 C 58 50 124 90 124 200 C 124 250 108 270 108 310"),
     markings: [oval(:light_coat, 0, 196, 78, 102), line("M -7 252 Q 0 262 7 252")]
@@ -34,12 +38,7 @@ fn middle() -> PartSketch {
         dot(:dark_coat, 98, 244, 7),
       ])
       + [disc(:red, 0, 46, 12)],
-    attachments: [
-      arm("trumpet", 78, 104, thin_arm).ending(140, 86, Prop.trumpet.shapes() + fingers()),
-      arm("ice cream", 78, 104, thin_arm)
-        .ending(140, 86, Prop.ice_cream.shapes() + fingers())
-        .on_left(),
-    ],
+    attachments: [limb.holding(:trumpet), limb.holding(:ice_cream).on_left()],
   }
 }
 

@@ -3,10 +3,11 @@ import ../../rules/shape { Shape }
 import ../kit { puffs, round_eye }
 import ../pen { box, disc, dot, follow, line, oval, solid, tube, twice }
 import ../props { Prop }
-import ../sketch { PartSketch, Sketch, arm, crest, eye, leg, trim }
+import ../sketch { Limb, PartSketch, Sketch, arm, crest, eye, leg, trim }
 
 pub fn sketch() -> Sketch {
-  Sketch { head: head(), middle: middle(), legs: legs(), hat_size: 95 }
+  limb = holding_arm()
+  Sketch { head: head(), middle: middle(limb), legs: legs(), limb, hat_size: 95 }
 }
 
 fn head() -> PartSketch {
@@ -24,13 +25,18 @@ fn head() -> PartSketch {
   }
 }
 
-fn middle() -> PartSketch {
+fn holding_arm() -> Limb {
   wing = [
     tube(:dark_coat, "M 0 10 Q 20 80 52 128", 50, 26),
     tube(:dark_coat, "M 0 0 Q 40 70 88 108", 50, 26),
     tube(:coat, "M 0 -4 Q 56 56 116 66", 58, 28),
   ]
 
+  wrap = [tube(:coat, "M -10 4 L 14 12", 16, 12), tube(:coat, "M -12 -4 L 16 -2", 20, 14)]
+  Limb { empty: arm("wing", 92, 120, wing).ending(116, 66, []), palm: 4, wrap }
+}
+
+fn middle(limb: Limb) -> PartSketch {
   pearls = [disc(:white, 0, 58, 11)]
     + twice([disc(:white, 22, 55, 11), disc(:white, 42, 46, 11), disc(:white, 59, 32, 11)])
   PartSketch {
@@ -39,8 +45,8 @@ fn middle() -> PartSketch {
       + twice([feather(32, 166), feather(32, 244), feather(60, 204)])
       + pearls,
     attachments: [
-      arm("egg", 92, 120, wing).ending(120, 62, Prop.egg.shapes()),
-      arm("handbag", 92, 120, wing).ending(112, 66, Prop.handbag.shapes()).on_left(),
+      limb.holding(:egg).ending(120, 62, Prop.egg.shapes()),
+      limb.holding(:handbag).ending(112, 66, Prop.handbag.shapes()).on_left(),
     ],
   }
 }

@@ -3,10 +3,11 @@ import ../../rules/shape { Shape }
 import ../kit { round_eye }
 import ../pen { box, disc, dot, follow, line, oval, solid, star, tube, twice }
 import ../props { Prop }
-import ../sketch { PartSketch, Sketch, arm, eye, hat, leg }
+import ../sketch { Limb, PartSketch, Sketch, arm, eye, hat, leg }
 
 pub fn sketch() -> Sketch {
-  Sketch { head: head(), middle: middle(), legs: legs(), hat_size: 125 }
+  limb = holding_arm()
+  Sketch { head: head(), middle: middle(limb), legs: legs(), limb, hat_size: 125 }
 }
 
 fn head() -> PartSketch {
@@ -24,9 +25,14 @@ fn head() -> PartSketch {
   }
 }
 
-fn middle() -> PartSketch {
+fn holding_arm() -> Limb {
   upper =
     [tube(:coat, "M 0 0 C 60 70 140 70 140 0", 50, 18)] + suckers([(48, 42), (80, 50), (110, 46)])
+  wrap = [tube(:coat, "M -11 9 L 11 3", 15, 15), tube(:coat, "M -11 -4 L 11 -10", 14, 11)]
+  Limb { empty: arm("tentacle", 86, 96, upper).ending(139, 6, []), palm: 7, wrap }
+}
+
+fn middle(limb: Limb) -> PartSketch {
   lower = [tube(:coat, "M 0 0 C 50 80 130 80 146 36 Q 150 8 124 16", 48, 12)]
     + suckers([(42, 46), (72, 60), (102, 62)])
   PartSketch {
@@ -40,8 +46,8 @@ fn middle() -> PartSketch {
       + twice([solid(:red, "M 0 98 L 38 140 L 14 152")])
       + [disc(:red, 0, 100, 12)],
     attachments: arm("tentacle", 86, 200, lower).pair() + [
-      arm("starfish", 86, 96, upper).ending(140, 0, Prop.starfish.shapes()),
-      arm("bucket", 86, 96, upper).ending(150, 0, Prop.bucket.shapes()).on_left(),
+      limb.holding(:starfish).ending(140, 0, Prop.starfish.shapes()),
+      limb.holding(:bucket).ending(150, 0, Prop.bucket.shapes()).on_left(),
     ],
   }
 }

@@ -1,11 +1,11 @@
 // A pirate with a hook, a wooden leg and a sword.
 import ../kit { hand, round_eye }
 import ../pen { box, disc, dot, follow, line, oval, solid, tube, twice }
-import ../props { Prop }
-import ../sketch { PartSketch, Sketch, arm, eye, hat, leg, trim }
+import ../sketch { Attachment, Limb, PartSketch, Sketch, arm, eye, hat, leg, trim }
 
 pub fn sketch() -> Sketch {
-  Sketch { head: head(), middle: middle(), legs: legs(), hat_size: 105 }
+  limb = holding_arm()
+  Sketch { head: head(), middle: middle(limb), legs: legs(), limb, hat_size: 105 }
 }
 
 fn head() -> PartSketch {
@@ -37,10 +37,14 @@ fn head() -> PartSketch {
   }
 }
 
-fn middle() -> PartSketch {
+fn holding_arm() -> Limb {
+  sleeve = [tube(:coat, "M 0 0 Q 50 100 100 96", 54, 44), box(:gold, 110, 95, 24, 58, corner: 8)]
+  Limb { empty: arm("arm", 96, 80, sleeve).ending(138, 94, hand(:skin)) }
+}
+
+fn middle(limb: Limb) -> PartSketch {
   hook = [tube(:steel, "M 0 0 L 16 -6 C 62 0 58 -72 16 -52", 13, 6), oval(:slate, -2, 0, 15, 23)]
 
-  sleeve = [tube(:coat, "M 0 0 Q 50 100 100 96", 54, 44), box(:gold, 110, 95, 24, 58, corner: 8)]
   PartSketch {
     side: follow("M 50 0 C 50 28 80 32 100 46 C 130 70 126 130 124 180 C 122 240 112 270 112 310"),
     paint: :white,
@@ -58,8 +62,8 @@ fn middle() -> PartSketch {
         disc(:gold, 76, 216, 9),
       ]),
     attachments: [
-      arm("sword", 96, 80, sleeve).ending(138, 94, Prop.sword.shapes() + hand(:skin)),
-      arm("hook", 96, 80, sleeve).ending(128, 94, hook).on_left(),
+      limb.holding(:sword),
+      Attachment { ..limb.holding(:nothing), name: "hook" }.ending(128, 94, hook).on_left(),
     ],
   }
 }

@@ -1,11 +1,18 @@
 // A tin robot on springs and wheels, with a spanner and a bright idea.
 import ../../rules/shape { Shape }
 import ../pen { box, disc, dot, follow, line, oval, solid, tube, twice }
-import ../props { Prop }
-import ../sketch { PartSketch, Sketch, arm, crest, eye, leg, trim }
+import ../sketch { Limb, PartSketch, Sketch, arm, crest, eye, leg, trim }
 
 pub fn sketch() -> Sketch {
-  Sketch { head: head(), middle: middle(), legs: legs(), hat_size: 115, has_flat_head: true }
+  limb = holding_arm()
+  Sketch {
+    head: head(),
+    middle: middle(limb),
+    legs: legs(),
+    limb,
+    hat_size: 115,
+    has_flat_head: true,
+  }
 }
 
 fn head() -> PartSketch {
@@ -44,7 +51,7 @@ fn head() -> PartSketch {
   }
 }
 
-fn middle() -> PartSketch {
+fn holding_arm() -> Limb {
   claw: List<Shape> = [tube(:red, "M 18 -16 C -26 -40 -26 40 18 16", 14, 14)]
   jointed = [
     tube(:steel, "M 0 0 L 56 92", 28, 28),
@@ -53,16 +60,17 @@ fn middle() -> PartSketch {
     disc(:dark_coat, 10, 4, 32),
   ]
 
+  Limb { empty: arm("arm", 104, 88, jointed).ending(132, 92, claw), palm: 24 }
+}
+
+fn middle(limb: Limb) -> PartSketch {
   PartSketch {
     side: follow(
       "M 36 0 L 36 24 Q 36 38 50 38 L 98 38 Q 118 38 118 58 L 114 244"
         + " Q 114 262 100 264 Q 90 266 90 282 L 90 310"
     ),
     markings: bellows() + control_panel(),
-    attachments: [
-      arm("light bulb", 104, 88, jointed).ending(132, 92, Prop.light_bulb.shapes() + claw),
-      arm("spanner", 104, 88, jointed).ending(132, 92, Prop.spanner.shapes() + claw).on_left(),
-    ],
+    attachments: [limb.holding(:light_bulb), limb.holding(:spanner).on_left()],
   }
 }
 

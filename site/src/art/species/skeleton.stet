@@ -2,11 +2,11 @@
 import ../../rules/shape { Shape }
 import ../kit { hand, puffs, shoe }
 import ../pen { box, disc, dot, follow, line, oval, patch, solid, tube, twice }
-import ../props { Prop }
-import ../sketch { PartSketch, Sketch, arm, eye, hat, leg }
+import ../sketch { Limb, PartSketch, Sketch, arm, eye, hat, leg }
 
 pub fn sketch() -> Sketch {
-  Sketch { head: head(), middle: middle(), legs: legs(), hat_size: 110 }
+  limb = holding_arm()
+  Sketch { head: head(), middle: middle(limb), legs: legs(), limb, hat_size: 110 }
 }
 
 fn head() -> PartSketch {
@@ -29,7 +29,12 @@ fn head() -> PartSketch {
   }
 }
 
-fn middle() -> PartSketch {
+fn holding_arm() -> Limb {
+  bones = bone(0, 0, 58, 92) + bone(66, 100, 118, 106)
+  Limb { empty: arm("arm", 90, 76, bones).ending(136, 106, hand(:white)) }
+}
+
+fn middle(limb: Limb) -> PartSketch {
   ribs = [
     tube(:white, "M 0 78 Q 50 88 84 70", 17, 13),
     tube(:white, "M 0 112 Q 54 126 90 106", 17, 13),
@@ -38,16 +43,10 @@ fn middle() -> PartSketch {
   ]
 
   spine = [17.0, 43.0, 222.0, 247.0, 272.0, 297.0].map(y => box(:white, 0, y, 30, 18, corner: 7))
-  bones = bone(0, 0, 58, 92) + bone(66, 100, 118, 106)
   PartSketch {
     side: follow("M 32 0 C 32 30 60 36 86 46 C 118 58 116 110 110 160 C 104 220 80 250 80 310"),
     markings: twice(ribs) + spine + [tube(:white, "M 0 70 L 0 192", 24, 18)],
-    attachments: [
-      arm("teacup", 90, 76, bones).ending(136, 106, hand(:white) + Prop.teacup.shapes()),
-      arm("lollipop", 90, 76, bones)
-        .ending(136, 106, Prop.lollipop.shapes() + hand(:white))
-        .on_left(),
-    ],
+    attachments: [limb.holding(:teacup), limb.holding(:lollipop).on_left()],
   }
 }
 

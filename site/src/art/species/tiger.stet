@@ -2,11 +2,11 @@
 import ../../rules/shape { Shape }
 import ../kit { round_eye }
 import ../pen { disc, dot, follow, line, oval, patch, solid, tube, twice }
-import ../props { Prop }
-import ../sketch { PartSketch, Sketch, arm, eye, hat, leg, trim }
+import ../sketch { Limb, PartSketch, Sketch, arm, eye, hat, leg, trim }
 
 pub fn sketch() -> Sketch {
-  Sketch { head: head(), middle: middle(), legs: legs(), hat_size: 115 }
+  limb = holding_arm()
+  Sketch { head: head(), middle: middle(limb), legs: legs(), limb, hat_size: 115 }
 }
 
 fn head() -> PartSketch {
@@ -35,13 +35,17 @@ fn head() -> PartSketch {
   }
 }
 
-fn middle() -> PartSketch {
+fn holding_arm() -> Limb {
   foreleg = [
     tube(:coat, "M 0 0 Q 50 100 122 96", 56, 42),
     patch(:ink, "M 22 74 L 56 58 L 34 88"),
     patch(:ink, "M 66 110 L 84 78 L 82 116"),
   ]
 
+  Limb { empty: arm("arm", 92, 84, foreleg).ending(134, 96, paw()) }
+}
+
+fn middle(limb: Limb) -> PartSketch {
   PartSketch {
     side: follow("M 56 0 C 56 30 90 36 106 66 C 130 120 122 180 118 220 C 114 260 104 276 104 310"),
     markings: [
@@ -52,10 +56,7 @@ fn middle() -> PartSketch {
         stripe(96, 44, -62), stripe(128, 104, -62), stripe(134, 158, -60), stripe(130, 212, -56),
         stripe(120, 268, -60),
       ]),
-    attachments: [
-      arm("balloon", 92, 84, foreleg).ending(134, 96, Prop.balloon.shapes() + paw()),
-      arm("cake", 92, 84, foreleg).ending(134, 96, paw() + Prop.cake.shapes()).on_left(),
-    ],
+    attachments: [limb.holding(:balloon), limb.holding(:cake).on_left()],
   }
 }
 

@@ -1,11 +1,11 @@
 // A witch in striped stockings, with a broom and a potion.
 import ../kit { hand, round_eye }
 import ../pen { box, disc, dot, follow, line, solid, star, tube, twice }
-import ../props { Prop }
-import ../sketch { PartSketch, Sketch, arm, eye, hat, leg, trim }
+import ../sketch { Limb, PartSketch, Sketch, arm, eye, hat, leg, trim }
 
 pub fn sketch() -> Sketch {
-  Sketch { head: head(), middle: middle(), legs: legs(), hat_size: 105 }
+  limb = holding_arm()
+  Sketch { head: head(), middle: middle(limb), legs: legs(), limb, hat_size: 105 }
 }
 
 fn head() -> PartSketch {
@@ -34,12 +34,16 @@ fn head() -> PartSketch {
   }
 }
 
-fn middle() -> PartSketch {
+fn holding_arm() -> Limb {
   sleeve = [
     tube(:green, "M 70 80 L 130 92", 20, 18),
     solid(:coat, "M -10 -24 Q 50 30 112 62 L 98 84 L 104 108 L 86 116 L 82 142 Q 20 90 -20 20"),
   ]
 
+  Limb { empty: arm("arm", 84, 76, sleeve).ending(140, 92, hand(:green)) }
+}
+
+fn middle(limb: Limb) -> PartSketch {
   PartSketch {
     side: follow("M 36 0 C 36 30 66 34 88 52 C 116 78 108 130 100 180 C 94 230 86 260 86 310"),
     markings: twice([solid(:dark_coat, "M 0 44 L 30 -10 L 110 20 L 56 94")]) + [
@@ -52,10 +56,7 @@ fn middle() -> PartSketch {
       box(:gold, 0, 272, 52, 46),
       box(:dark_coat, 0, 272, 26, 22),
     ],
-    attachments: [
-      arm("potion", 84, 76, sleeve).ending(140, 92, Prop.potion.shapes() + hand(:green)),
-      arm("broom", 84, 76, sleeve).ending(140, 92, Prop.broom.shapes() + hand(:green)).on_left(),
-    ],
+    attachments: [limb.holding(:potion), limb.holding(:broom).on_left()],
   }
 }
 
