@@ -12,13 +12,7 @@ with test_tabs
 // The shapes of one part, from the back to the front.
 fn fitted(book: Book, character: Character, band: Band) -> List<List<Point>> {
   common = seams.agree(book.characters.map(it => figure.own_widths(it.species.sketch(), it.dials)))
-  part = figure.fit(
-    character.species.sketch(),
-    character.species.own_things(),
-    character.dials,
-    band,
-    common,
-  )
+  part = figure.fit(character.species.sketch(), character.things(), character.dials, band, common)
   var behind = List<List<Point>>(), in_front = List<List<Point>>()
   for piece in part.pieces {
     for i, shape in piece.shapes {

@@ -71,7 +71,7 @@ pub fn fitted(character: Character, band: Band) -> Part {
   claim result.outline.band == band and result.outline.widths == @widths
 
   sketch = @sketches[Int(character.species)]
-  figure.fit(sketch, character.species.own_things(), character.dials, band, @widths)
+  figure.fit(sketch, character.things(), character.dials, band, @widths)
 }
 
 pub fn new_seed() -> u32 { u32(Random.below(1 << 32)) }

@@ -1,4 +1,5 @@
 // The hats that a character can wear. Each is measured from where it meets the head.
+import json { Json }
 import ../rules/shape { Shape }
 import ./kit { puffs }
 import ./pen { box, disc, dot, solid, star, tube, twice }
@@ -14,6 +15,8 @@ pub table Hat | noun: Str      | size: F64 | depth: Int {
   tiara       | "tiara"        | 95.0      | 6
   pirates_hat | "pirate’s hat" | 100.0     | 22
 }
+
+pub Hat is Json
 
 pub fn Hat.shapes(self) -> List<Shape> {
   match self {

@@ -1,4 +1,5 @@
 // What a character wears and holds, and what that makes of its kind's sketch.
+import json { Json }
 import ../rules/layout { Band, Cut, Point }
 import ./hats { Hat }
 import ./pen { resized }
@@ -8,7 +9,7 @@ import ./sketch { Attachment, Sketch }
 // These are as she sees them.
 pub type Hand = left | right
 
-pub data Outfit { hat: Hat, left: Prop, right: Prop }
+pub data Outfit is Json { hat: Hat, left: Prop, right: Prop }
 
 pub fn Outfit.held(self, hand: Hand) -> edit Prop {
   match hand {

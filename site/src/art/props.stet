@@ -1,4 +1,5 @@
 // The things that a character can hold. Each is measured from the middle of a hand on the right.
+import json { Json }
 import ../rules/shape { Shape }
 import ./kit { puffs }
 import ./pen { box, disc, dot, line, oval, solid, star, tube, twice }
@@ -33,6 +34,8 @@ pub table Prop | noun: Str     | hold: Hold | gap: F64 {
   umbrella     | "umbrella"    | :handle    | 0.0
   wand         | "wand"        | :handle    | 0.0
 }
+
+pub Prop is Json
 
 pub fn Prop.shapes(self) -> List<Shape> {
   match self {

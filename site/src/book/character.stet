@@ -2,9 +2,12 @@ import json { Json }
 import random
 import ../art/colors { Coat }
 import ../art/dials { Dial, Dials }
+import ../art/hats { Hat }
+import ../art/outfit { Hand, Outfit }
+import ../art/props { Prop }
 import ../art/species { Species }
 import ../rules/names { Name }
-import ./story { Story, first_story }
+import ./story { Story, first_story, line_for }
 
 pub data Character is Json {
   key id: Int,
@@ -13,12 +16,52 @@ pub data Character is Json {
   dials: Dials,
   name: Name,
   story: Story,
+  // This is none while it has its kind's own things, as everybody in an older book does.
+  outfit: Outfit? = none,
 }
 
 // A character just as its kind was drawn.
 pub fn Character.new(id: Int, species: Species) -> Character {
   name = names.split(species.given_name) else panic("a given name has three syllables")
   Character { id, species, coat: species.coat, dials: Dials {}, name, story: first_story(species) }
+}
+
+pub fn Character.things(self) -> Outfit { @outfit else @species.own_things() }
+
+// The middle words follow the props.
+pub fn Character.dress(edit self, things: Outfit) {
+  if things == @things() { return }
+  if @next_subject(things) is some(prop) { @story.middle = line_for(prop) }
+  @outfit = if things == @species.own_things() { none } else { things }
+}
+
+// What the middle words are to be about with these things, or none if they're to stay.
+fn Character.next_subject(self, after: Outfit) -> Prop? {
+  before = @things()
+
+  // If both hands change at once, the right leads, unless the left brings back the kind's own
+  // words.
+  has_own_words = line_for(after.left) == first_story(@species).middle
+  (first, second) = if has_own_words { (Hand.left, Hand.right) } else { (Hand.right, Hand.left) }
+  for (hand, other) in [(first, second), (second, first)] {
+    (was, now, beside) = (before.held(hand), after.held(hand), after.held(other))
+    if now == was { continue }
+    if @story.middle == line_for(:nothing) {
+      if now != :nothing { return now }
+    } else if @story.middle == line_for(was) and beside != was {
+      return if now != :nothing { now } else { beside }
+    }
+  }
+
+  none
+}
+
+pub fn Character.wear(edit self, hat: Hat) { @dress(Outfit { ..@things(), hat }) }
+
+pub fn Character.hold(edit self, hand: Hand, prop: Prop) {
+  var things = @things()
+  things.held(hand) = prop
+  @dress(things)
 }
 
 // Spins every dial, and changes the color.

@@ -1,5 +1,6 @@
 import ../art/colors { Coat }
 import ../art/dials { Dials }
+import ../art/outfit { Outfit }
 import ../art/species { Species }
 import ./story { Story }
 
@@ -22,6 +23,7 @@ test "a copy from the first release that made them opens with all that it holds"
   expect bee.species == :bee and bee.coat == :plum
   expect Dial.all.map(dial => bee.dials.at(dial)) == [1, 2, 3, 4, 5, 6, 7, -10, 9]
   expect bee.story == Story { head: "This bee", middle: "hums", legs: "and hops." }
+  expect bee.things() == Outfit { hat: :no_hat, left: :umbrella, right: :honey_pot }
 }
 
 type Key = ba | ye | ne | r | hyphen | any_letter(Char)
@@ -44,6 +46,7 @@ type Edit =
   | remove(u8)
   | move_to_front(u8)
   | restyle(Coat, Dials, Story)
+  | dress(Outfit)
   | rename(List<Key>)
   | cover(CoverLine, CoverLine)
 
@@ -56,6 +59,7 @@ test "whatever is made of the book, its copy opens as the same book" (edits: Lis
       :remove(id) => book.remove(id)
       :move_to_front(at) => book.move(at % book.characters.size, 0)
       :restyle(coat, dials, story) => book.update(Character { ..first, coat, dials, story })
+      :dress(outfit) => book.update(Character { ..first, outfit })
       :rename(keys) => {
         name = book.name_for(first, typing(keys)) catch _ { continue }
         book.update(Character { ..first, name })
@@ -121,6 +125,24 @@ test "a copy is refused if a part is missing, or out of bounds" {
   )
 
   expect read(first_copy.replace(part, altered)) is none
+}
+
+test "a copy is refused if a hat or a prop is unknown, or left out" {
+  outfit = `"outfit":{"hat":"crown","left":"nothing","right":"ice_cream"}`
+  dressed = first_copy.replace(`"id":6`, `"id":6,` + outfit)
+  expect read(dressed)?.characters[0].things()
+    == Outfit { hat: :crown, left: :nothing, right: :ice_cream }
+
+  (part, altered) = each(
+    ("crown", "bowler"),
+    ("crown", "cake"),
+    ("nothing", "hook"),
+    ("ice_cream", "tiara"),
+    (`"hat":"crown",`, ""),
+    (`"left":"nothing"`, `"left":null`),
+  )
+
+  expect read(dressed.replace(part, altered)) is none
 }
 
 test "no copy that's cut short is opened" {

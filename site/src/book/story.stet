@@ -1,5 +1,6 @@
 // The sentence that goes with a character. It's cut in three too, so any mixture reads as one.
 import json { Json }
+import ../art/props { Prop }
 import ../art/species { Species }
 import ../rules/layout { Band }
 
@@ -36,18 +37,45 @@ table who(species: Species) -> Str {
 }
 
 table does_what(species: Species) -> Str {
-  :skeleton  => "sips tea that runs straight through"
-  :diver     => "takes a fish out for a walk"
-  :hen       => "never goes out without an egg"
-  :robot     => "has one bright idea a year"
-  :frog      => "plays the trumpet with a mouthful"
-  :witch     => "turns homework into custard"
-  :tiger     => "eats everybody else’s cake"
+  :skeleton  => line_for(:teacup)
+  :diver     => line_for(:fish)
+  :hen       => line_for(:egg)
+  :robot     => line_for(:light_bulb)
+  :frog      => line_for(:trumpet)
+  :witch     => line_for(:potion)
+  :tiger     => line_for(:cake)
   :octopus   => "waves hello four times at once"
-  :dragon    => "always burns the marshmallows"
-  :ballerina => "grants wishes, but only silly ones"
-  :pirate    => "butters toast with a sword"
-  :bee       => "gets honey on absolutely everything"
+  :dragon    => line_for(:marshmallow)
+  :ballerina => line_for(:wand)
+  :pirate    => line_for(:sword)
+  :bee       => line_for(:honey_pot)
+}
+
+pub table line_for(prop: Prop) -> Str {
+  :nothing     => "has left everything on the bus"
+  :anchor      => "drops anchor in the paddling pool"
+  :balloon     => "floats away at every birthday party"
+  :broom       => "sweeps the sprouts under the rug"
+  :bucket      => "builds sandcastles in the kitchen"
+  :cake        => "eats everybody else’s cake"
+  :egg         => "never goes out without an egg"
+  :fish        => "takes a fish out for a walk"
+  :flower      => "sneezes the petals off daisies"
+  :handbag     => "keeps spare sausages in a handbag"
+  :honey_pot   => "gets honey on absolutely everything"
+  :ice_cream   => "has ice cream with gravy on top"
+  :jewel       => "cracks nuts with a diamond"
+  :light_bulb  => "has one bright idea a year"
+  :lollipop    => "has licked one lollipop since Tuesday"
+  :marshmallow => "always burns the marshmallows"
+  :potion      => "turns homework into custard"
+  :spanner     => "mends things until they break"
+  :starfish    => "tells bedtime stories to a starfish"
+  :sword       => "butters toast with a sword"
+  :teacup      => "sips tea that runs straight through"
+  :trumpet     => "plays the trumpet with a mouthful"
+  :umbrella    => "takes an umbrella into the shower"
+  :wand        => "grants wishes, but only silly ones"
 }
 
 table and_then(species: Species) -> Str {
