@@ -1,9 +1,12 @@
 // The book that's being made: who is in it, in what order, and what its cover says.
 import json { Json }
+import random
 import ../art/dials { Dials }
+import ../art/props { Prop }
 import ../art/species { Species }
 import ../rules/names { NameProblem }
 import ./character { Character }
+import ./story { line_for }
 
 // It takes two to mix, and scissors won't go through many more than twelve.
 pub const min_characters = 2
@@ -80,12 +83,30 @@ pub fn Book.newcomer(self, species: Species, seed: u32) -> Character {
 
   var character = Character(@unused_id(), species)
   has_relative = @characters.any(it => it.species == species)
-  if has_relative { character.surprise(seed) }
+  if has_relative {
+    character.surprise(seed)
+    prop = @prop_with_spare_line(seed, character.things().left)
+    character.hold(:right, prop)
+    character.story.middle = line_for(prop)
+  }
+
   if has_relative or @characters.any(it => it.name.overlaps(character.name)) {
     character.name = @invent_name(seed)
   }
 
   character
+}
+
+fn Book.prop_with_spare_line(self, seed: u32, other_than: Prop) -> Prop {
+  spare = Prop.all.filter(prop => {
+    prop != :nothing
+      and prop != other_than
+      and @characters.all(it => it.story.middle != line_for(prop))
+  })
+
+  // There are more props than characters, so some are always spare.
+  var rng = random.stream(seed, 1)
+  spare[rng.below(spare.size)]
 }
 
 // A file can bring in any id, even the highest that there is.

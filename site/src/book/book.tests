@@ -1,3 +1,4 @@
+import ../art/outfit { Outfit }
 import ../rules/layout { Band }
 import ./mixture { Mixture }
 
@@ -24,6 +25,31 @@ test "newcomers are taken until the book is full" (kinds: [Species; 7], seed: u3
 test "a second hen has another name and another color" (seed: u32) {
   hen = Book.sample().newcomer(:hen, seed)
   expect hen.name.spelled() != "Cluckledoo" and hen.coat != Species.hen.coat
+}
+
+test "the first of a kind arrives with its own things and words, even if somebody has those" {
+  var book = Book.sample(), hen = copy book.characters[2]
+  hen.hold(:right, :sword)
+  book.update(hen)
+  expect book.newcomer(:pirate, 0) == Character(6, :pirate)
+}
+
+test "a later one has a hat, two props, and a line of theirs that's spare" (
+  kind: Species,
+  seed: u32,
+) {
+  var book = Book.sample()
+  while not book.is_full() {
+    later = book.newcomer(kind, seed)
+    if book.characters.any(it => it.species == kind) {
+      Outfit { hat, left, right } = later.things()
+      expect hat != :no_hat and left != :nothing and right != :nothing
+      expect later.story.middle == line_for(left) or later.story.middle == line_for(right)
+      expect book.characters.all(it => it.story.middle != later.story.middle)
+    }
+
+    expect book.add(later)
+  }
 }
 
 test "a newcomer is renamed if somebody has taken its name" {

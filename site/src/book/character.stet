@@ -64,11 +64,18 @@ pub fn Character.hold(edit self, hand: Hand, prop: Prop) {
   @dress(things)
 }
 
-// Spins every dial, and changes the color.
+// Spins every dial, and changes the color, the hat and the props.
 pub fn Character.surprise(edit self, seed: u32) {
-  claim @id == old @id and @name == old @name and @story == old @story
+  claim @id == old @id and @name == old @name
+  claim @story.head == old @story.head and @story.legs == old @story.legs
 
   var rng = random.new(seed)
   for dial in Dial.all { @dials.at(dial) = rng.below(21) - 10 }
   @coat = Coat.all[(Int(@coat) + 1 + rng.below(Coat.all.size - 1)) % Coat.all.size]
+
+  had = @things()
+  hats = Hat.all.filter(it => it != :no_hat and it != had.hat)
+  props = Prop.all.filter(it => it != :nothing and it != had.left and it != had.right)
+  pair = rng.sample(props, 2)
+  @dress(Outfit { hat: hats[rng.below(hats.size)], left: pair[0], right: pair[1] })
 }

@@ -51,3 +51,14 @@ test "choosing what it has already changes nothing" (character: Character, hand:
   chosen.hold(hand, character.things().held(hand))
   expect chosen == character
 }
+
+test "a surprise picks another hat and other props, and the words follow" (seed: u32) {
+  var witch = Character(0, :witch), octopus = Character(1, :octopus)
+  witch.surprise(seed)
+  Outfit { hat, left, right } = witch.things()
+  expect hat is not :no_hat | :witchs_hat
+  expect [left, right].all(it => it is not :nothing | :broom | :potion)
+  expect witch.story.middle == line_for(right)
+  octopus.surprise(seed)
+  expect octopus.story == first_story(:octopus)
+}
