@@ -1,3 +1,4 @@
-.drawing { stroke: #2b2233; stroke-linejoin: round; stroke-linecap: round }
+.drawing, .thumbnail { stroke: #2b2233; stroke-linejoin: round; stroke-linecap: round }
+.thumbnail { width: 100%; height: auto }
 .patch { stroke: none }
 .line { fill: none }

@@ -24,6 +24,26 @@ pub view Drawing(part: Part, coat: Coat) {
   </g>
 }
 
+// A square picture of a hat or a prop, by itself.
+pub view Thumbnail(shapes: [Shape], coat: Coat) {
+  <svg
+    class="thumbnail"
+    viewBox={square_around(shapes)}
+    stroke-width={pen_width}
+    aria-hidden="true"
+  >
+    <Shapes shapes={shapes} coat={coat}/>
+  </svg>
+}
+
+fn square_around(shapes: [Shape]) -> Text {
+  points = shapes.flat_map(it => it.points)
+  (xs, ys) = (points.map(it => it.x).sorted(), points.map(it => it.y).sorted())
+  (left, right, top, bottom) = (xs[0], xs[xs.size - 1], ys[0], ys[ys.size - 1])
+  side = max(right - left, bottom - top) + 6 * pen_width
+  "{(left + right - side) / 2} {(top + bottom - side) / 2} {side} {side}"
+}
+
 view Shapes(shapes: [Shape], coat: Coat, ...g) {
   <g ...>
     for i, shape in shapes key i {

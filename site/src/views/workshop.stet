@@ -9,6 +9,7 @@ import ../studio
 import ./bench { Bench, FittingNotes }
 import ./cast { Cast }
 import ./naming { NameField }
+import ./wardrobe { Wardrobe }
 
 pub view Workshop() {
   live character = studio.chosen
@@ -21,6 +22,7 @@ pub view Workshop() {
     </div>
     <div class="identity">
       <NameField character={@character} key={@character.id}/>
+      <Wardrobe character={@character} key={@character.id}/>
       <Coats character={@character}/>
       <Actions character={@character}/>
       <FittingNotes character={@character}/>
