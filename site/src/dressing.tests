@@ -118,11 +118,43 @@ test "the pirate has a hand in place of his hook while he holds a balloon" {
   expect count_painted(tab, ".bench", steel) == 2
 }
 
+test "all of the ballerina's skin changes, but not a brown prop, and her tone is kept" {
+  tab = open_workshop()
+  add(tab, "ballerina")
+  pick(tab, "Hat", "No hat")
+  pick(tab, "Left hand", "Broom")
+  colors = ["#8d5a38", "#fde0cd", "#2b2233", "#f288b3"]
+  before = colors.map(it => count_painted(tab, ".bench", it))
+  pick(tab, "Skin", "Very light")
+
+  // That's her face, her neck, and two each of ears, arms and hands. The broom has a brown handle.
+  expect before[..2] == [8 + 1, 0]
+  expect colors.map(it => count_painted(tab, ".bench", it)) == [1, 8, before[2], before[3]]
+  for label in ["Surprise me", "Own things", "Reset dials"] { tab.click(label) }
+  expect chosen(tab) == ["Tiara", "Very light", "Flower", "Wand"]
+  for _ in 0..4 { tab.click("Undo") }
+  expect chosen(tab) == ["No hat", "Dark", "Broom", "Wand"] and tab.is_visible("Skin")
+  tab.click("Cluckledoo")
+  expect not tab.is_visible("Skin")
+}
+
+test "the diver's crown, cakes and tone are there after a reload, and on the cover" {
+  tab = open_workshop()
+  tab.click("Bubbleglug")
+  choices: List<Text> = ["Crown", "Very dark", "Cake", "Cake"]
+  for i, picker in ["Hat", "Skin", "Left hand", "Right hand"] { pick(tab, picker, choices[i]) }
+  tab.reload()
+  for label in ["Make characters", "Bubbleglug"] { tab.click(label) }
+  expect chosen(tab) == choices
+  tab.click("Print and fold")
+  expect [".cover-picture", ".sheets"].map(it => count_painted(tab, it, "#67412d")) == [1, 2]
+}
+
 test "six ballerinas each have words of their own, about something that they hold" {
   set_time_limit(120s)
   tab = open_workshop()
   add(tab, "ballerina")
-  expect chosen(tab) == ["Tiara", "Flower", "Wand"]
+  expect chosen(tab) == ["Tiara", "Dark", "Flower", "Wand"]
   expect words(tab) == "grants wishes, but only silly ones"
   for _ in 0..5 {
     add(tab, "ballerina")

@@ -17,15 +17,28 @@ pub table Coat | label: Str  | main: Literal | dark: Literal | light: Literal | 
 
 pub Coat is Json
 
-pub fn color(paint: Paint, coat: Coat) -> Literal {
+// Skin. Even the darkest is light enough for a line of ink to show on it.
+pub table Tone | label: Str   | skin: Literal | nose: Literal {
+  very_light   | "Very light" | "#fde0cd"     | "#fbb5bd"
+  light        | "Light"      | "#eeb48c"     | "#f9a3b4"
+  golden       | "Golden"     | "#d6a068"     | "#dd8670"
+  brown        | "Brown"      | "#b37a4c"     | "#bd6651"
+  dark         | "Dark"       | "#8d5a38"     | "#a3594a"
+  very_dark    | "Very dark"  | "#67412d"     | "#86493d"
+}
+
+pub Tone is Json
+
+pub fn color(paint: Paint, coat: Coat, tone: Tone) -> Literal {
   match paint {
     :coat => coat.main
     :dark_coat => coat.dark
     :light_coat => coat.light
+    :skin => tone.skin
+    :nose => tone.nose
     :ink => "#2b2233"
     :white => "#ffffff"
     :cream => "#fff2d2"
-    :skin => "#eeb48c"
     :pink => "#f9a3b4"
     :red => "#e2453f"
     :orange => "#f68d2e"

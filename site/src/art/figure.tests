@@ -124,3 +124,11 @@ test "every dial changes its own part of every kind, in both directions" {
     }
   }
 }
+
+test "the kinds that are offered tones are just those that are drawn with skin" {
+  for kind in Species.all {
+    head = kind.sketch().head
+    expect kind.has_skin()
+      == (head.paint == :skin or head.markings.any(it => it.style == :outlined(:skin)))
+  }
+}

@@ -1,6 +1,6 @@
 // The kinds of creature that a character can be.
 import json { Json }
-import ./colors { Coat }
+import ./colors { Coat, Tone }
 import ./outfit { Outfit }
 import ./sketch { Sketch }
 import ./species/ballerina
@@ -48,6 +48,12 @@ pub fn Species.own_things(self) -> Outfit {
     :pirate => Outfit { hat: :pirates_hat, left: :nothing, right: :sword }
     :bee => Outfit { hat: :no_hat, left: :umbrella, right: :honey_pot }
   }
+}
+
+pub fn Species.has_skin(self) -> Bool { self is :diver | :ballerina | :pirate }
+
+pub fn Species.own_tone(self) -> Tone {
+  if self == :ballerina { :dark } else { :light }
 }
 
 pub fn Species.sketch(self) -> Sketch {

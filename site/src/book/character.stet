@@ -1,6 +1,6 @@
 import json { Json }
 import random
-import ../art/colors { Coat }
+import ../art/colors { Coat, Tone }
 import ../art/dials { Dial, Dials }
 import ../art/hats { Hat }
 import ../art/outfit { Hand, Outfit }
@@ -16,8 +16,9 @@ pub data Character is Json {
   dials: Dials,
   name: Name,
   story: Story,
-  // This is none while it has its kind's own things, as everybody in an older book does.
+  // Each is none while it has its kind's own, as everybody in an older book does.
   outfit: Outfit? = none,
+  tone: Tone? = none,
 }
 
 // A character just as its kind was drawn.
@@ -27,6 +28,13 @@ pub fn Character.new(id: Int, species: Species) -> Character {
 }
 
 pub fn Character.things(self) -> Outfit { @outfit else @species.own_things() }
+pub fn Character.skin(self) -> Tone { @tone else @species.own_tone() }
+
+pub fn Character.set_skin(edit self, tone: Tone) {
+  if tone != @skin() {
+    @tone = if tone == @species.own_tone() { none } else { tone }
+  }
+}
 
 // The middle words follow the props.
 pub fn Character.dress(edit self, things: Outfit) {
@@ -66,7 +74,7 @@ pub fn Character.hold(edit self, hand: Hand, prop: Prop) {
 
 // Spins every dial, and changes the color, the hat and the props.
 pub fn Character.surprise(edit self, seed: u32) {
-  claim @id == old @id and @name == old @name
+  claim @id == old @id and @name == old @name and @skin() == old @skin()
   claim @story.head == old @story.head and @story.legs == old @story.legs
 
   var rng = random.new(seed)

@@ -49,6 +49,7 @@ test "choosing what it has already changes nothing" (character: Character, hand:
   var chosen = copy character
   chosen.wear(character.things().hat)
   chosen.hold(hand, character.things().held(hand))
+  chosen.set_skin(character.skin())
   expect chosen == character
 }
 

@@ -1,4 +1,4 @@
-import ../art/colors { Coat }
+import ../art/colors { Coat, Tone }
 import ../art/dials { Dials }
 import ../art/outfit { Outfit }
 import ../art/species { Species }
@@ -46,7 +46,7 @@ type Edit =
   | remove(u8)
   | move_to_front(u8)
   | restyle(Coat, Dials, Story)
-  | dress(Outfit)
+  | dress(Outfit?, Tone?)
   | rename(List<Key>)
   | cover(CoverLine, CoverLine)
 
@@ -59,7 +59,7 @@ test "whatever is made of the book, its copy opens as the same book" (edits: Lis
       :remove(id) => book.remove(id)
       :move_to_front(at) => book.move(at % book.characters.size, 0)
       :restyle(coat, dials, story) => book.update(Character { ..first, coat, dials, story })
-      :dress(outfit) => book.update(Character { ..first, outfit })
+      :dress(outfit, tone) => book.update(Character { ..first, outfit, tone })
       :rename(keys) => {
         name = book.name_for(first, typing(keys)) catch _ { continue }
         book.update(Character { ..first, name })
@@ -127,15 +127,16 @@ test "a copy is refused if a part is missing, or out of bounds" {
   expect read(first_copy.replace(part, altered)) is none
 }
 
-test "a copy is refused if a hat or a prop is unknown, or left out" {
-  outfit = `"outfit":{"hat":"crown","left":"nothing","right":"ice_cream"}`
-  dressed = first_copy.replace(`"id":6`, `"id":6,` + outfit)
+test "a copy is refused if a hat, a prop or a tone is unknown, or some of an outfit is left out" {
+  outfit = `"outfit":{"hat":"crown","left":"nothing","right":"ice_cream"},"tone":"golden"`
+  dressed = first_copy.replace(`"bee"`, `"diver",` + outfit)
   expect read(dressed)?.characters[0].things()
     == Outfit { hat: :crown, left: :nothing, right: :ice_cream }
 
   (part, altered) = each(
     ("crown", "bowler"),
     ("crown", "cake"),
+    ("golden", "green"),
     ("nothing", "hook"),
     ("ice_cream", "tiara"),
     (`"hat":"crown",`, ""),

@@ -2,15 +2,16 @@
 // a rule about the points holds for all of the shape.
 import ./layout { Point }
 
-// The first three follow the color that's chosen for the character.
+// The first three follow the color that's chosen for the character, and the next two its tone.
 pub type Paint =
   | coat
   | dark_coat
   | light_coat
+  | skin
+  | nose
   | ink
   | white
   | cream
-  | skin
   | pink
   | red
   | orange

@@ -39,7 +39,7 @@ view FittedPart(character: Character, band: Band, shows_fitting: Bool) {
       if piece.was_changed() { <Untucked shapes={piece.wish.untucked()}/> }
     }
   }
-  <Drawing part={@part} coat={character.coat}/>
+  <Drawing part={@part} coat={character.coat} tone={character.skin()}/>
   if shows_fitting { <Unbent side={@part.unbent}/> }
 }
 

@@ -1,10 +1,10 @@
 // Draws one part of a creature, in the page's own lengths, with its middle at x = 0.
-import ../art/colors { Coat, color }
+import ../art/colors { Coat, Tone, color }
 import ../art/figure { Part }
 import ../rules/layout { Point }
 import ../rules/shape { Shape, pen_width }
 
-pub view Drawing(part: Part, coat: Coat) {
+pub view Drawing(part: Part, coat: Coat, tone: Tone) {
   // A character can be on show in several places, and each needs a clip of its own.
   var id = Random.below(1_000_000_000_000)
   live body = closed(part.outline.right + part.outline.left.reversed())
@@ -12,27 +12,27 @@ pub view Drawing(part: Part, coat: Coat) {
   <g class="drawing" stroke-width={pen_width}>
     <clipPath id="clip-{@id}"><path d={@body}/></clipPath>
     for i, piece in part.pieces key i {
-      <Shapes class="piece" shapes={piece.behind_body()} coat={coat}/>
+      <Shapes class="piece" shapes={piece.behind_body()} coat={coat} tone={tone}/>
     }
-    <path class="patch" d={@body} fill={color(part.paint, coat)}/>
-    <Shapes clip-path="url(#clip-{@id})" shapes={part.markings} coat={coat}/>
+    <path class="patch" d={@body} fill={color(part.paint, coat, tone)}/>
+    <Shapes clip-path="url(#clip-{@id})" shapes={part.markings} coat={coat} tone={tone}/>
     <path class="line left-side" d={open(part.outline.left)}/>
     <path class="line right-side" d={open(part.outline.right)}/>
     for i, piece in part.pieces key i {
-      <Shapes class="piece" shapes={piece.before_body()} coat={coat}/>
+      <Shapes class="piece" shapes={piece.before_body()} coat={coat} tone={tone}/>
     }
   </g>
 }
 
 // A square picture of a hat or a prop, by itself.
-pub view Thumbnail(shapes: [Shape], coat: Coat) {
+pub view Thumbnail(shapes: [Shape], coat: Coat, tone: Tone) {
   <svg
     class="thumbnail"
     viewBox={square_around(shapes)}
     stroke-width={pen_width}
     aria-hidden="true"
   >
-    <Shapes shapes={shapes} coat={coat}/>
+    <Shapes shapes={shapes} coat={coat} tone={tone}/>
   </svg>
 }
 
@@ -44,20 +44,20 @@ fn square_around(shapes: [Shape]) -> Text {
   "{(left + right - side) / 2} {(top + bottom - side) / 2} {side} {side}"
 }
 
-view Shapes(shapes: [Shape], coat: Coat, ...g) {
+view Shapes(shapes: [Shape], coat: Coat, tone: Tone, ...g) {
   <g ...>
     for i, shape in shapes key i {
       match shape.style {
         :outlined(paint) => <path
           class.inked={paint == :ink}
           d={closed(shape.points)}
-          fill={color(paint, coat)}
+          fill={color(paint, coat, tone)}
         />
         :patch(paint) => <path
           class="patch"
           class.inked={paint == :ink}
           d={closed(shape.points)}
-          fill={color(paint, coat)}
+          fill={color(paint, coat, tone)}
         />
         :line => <path class="line" d={open(shape.points)}/>
       }

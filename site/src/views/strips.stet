@@ -14,7 +14,7 @@ pub const words_width = 5400
 pub view Figure(character: Character, band: Band) {
   live part = studio.fitted(character, band)
 
-  <Drawing part={@part} coat={character.coat}/>
+  <Drawing part={@part} coat={character.coat} tone={character.skin()}/>
 }
 
 // A right-hand page's strip.

@@ -1,13 +1,16 @@
-// Choosing what a character wears and holds, from small named pictures.
+// Choosing what a character wears and holds, and its skin, from small named pictures.
 import icons { Icon }
 import widgets/menus
+import ../art/colors { Coat, Tone }
 import ../art/hats { Hat }
-import ../art/outfit { Hand }
+import ../art/outfit { Hand, Outfit }
 import ../art/props { Prop }
+import ../art/species { Species }
 import ../book/character { Character }
 import ../rules/shape { Shape }
 import ../studio
 import ./picture { Thumbnail }
+import ./strips { Figure }
 
 pub view Wardrobe(character: Character) {
   live own = character.species.own_things()
@@ -33,6 +36,18 @@ pub view Wardrobe(character: Character) {
         <Thing shapes={Hat.all[i].shapes()} character={character}/>
       }
     </Picker>
+    if character.species.has_skin() {
+      <Picker
+        title="Skin"
+        names={Tone.all.map(it => it.label)}
+        chosen={Int(character.skin())}
+        on.pick={studio.adjust(character.id, it => it.set_skin(Tone.all[value]))}
+      >
+        view picture(i) {
+          <Face species={character.species} coat={character.coat} tone={Tone.all[i]}/>
+        }
+      </Picker>
+    }
     <div class="hands">
       for hand in Hand.all key hand {
         <Picker
@@ -81,9 +96,22 @@ view Thing(shapes: [Shape], character: Character) {
     if shapes.is_empty() {
       <Icon name={icons.ban}/>
     } else {
-      <Thumbnail shapes={shapes} coat={character.coat}/>
+      <Thumbnail shapes={shapes} coat={character.coat} tone={character.skin()}/>
     }
   </span>
+}
+
+view Face(species: Species, coat: Coat, tone: Tone) {
+  outfit = Outfit { ..species.own_things(), hat: :no_hat }
+
+  <svg
+    class="thing"
+    viewBox="-1100 1100 2200 2200"
+    style.background-color={coat.tint}
+    aria-hidden="true"
+  >
+    <Figure character={Character { ..Character(0, species), coat, tone, outfit }} band={:head}/>
+  </svg>
 }
 
 fn capitalized(words: Str) -> Text { words[..1].upper_ascii() + words[1..] }

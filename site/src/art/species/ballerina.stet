@@ -11,12 +11,12 @@ pub fn sketch() -> Sketch {
 fn head() -> PartSketch {
   bun = puffs(:ink, [(-24, -42, 28), (0, -60, 28), (24, -42, 28), (0, -26, 34)])
   lashes = round_eye(21) + [line("M 15 -15 L 25 -23"), line("M 20 -6 L 32 -10")]
-  ear = [disc(:brown, 4, 0, 17), disc(:gold, 8, 26, 10)]
+  ear = [disc(:skin, 4, 0, 17), disc(:gold, 8, 26, 10)]
   PartSketch {
     side: follow(
       "M 0 -236 C 62 -236 96 -196 96 -142 C 96 -84 60 -58 40 -48 Q 30 -42 30 -24 L 30 0"
     ),
-    paint: :brown,
+    paint: :skin,
     markings: twice([
       solid(:ink, "M 0 -250 L 120 -250 L 110 -136 Q 30 -156 0 -206"),
       dot(:coat, 60, -102, 13),
@@ -33,16 +33,16 @@ fn head() -> PartSketch {
 }
 
 fn holding_arm() -> Limb {
-  slender = [tube(:brown, "M 0 0 Q 60 110 136 86", 32, 20)]
+  slender = [tube(:skin, "M 0 0 Q 60 110 136 86", 32, 20)]
     + puffs(:light_coat, [(12, -6, 24), (30, 14, 22), (12, 34, 22)])
-  Limb { empty: arm("arm", 82, 76, slender).ending(146, 84, hand(:brown)) }
+  Limb { empty: arm("arm", 82, 76, slender).ending(146, 84, hand(:skin)) }
 }
 
 fn middle(limb: Limb) -> PartSketch {
   PartSketch {
     side: follow("M 30 0 C 30 34 60 36 80 48 C 108 68 100 130 90 180 C 80 230 72 260 72 310"),
     markings: [
-      solid(:brown, "M -70 -10 L 70 -10 L 66 44 C 60 110 -60 110 -66 44"),
+      solid(:skin, "M -70 -10 L 70 -10 L 66 44 C 60 110 -60 110 -66 44"),
       solid(:light_coat, "M -38 86 Q 0 102 38 86 L 14 266 L -14 266"),
       line("M -32 122 L 26 160 L -21 200 L 16 240"),
       line("M 32 122 L -26 160 L 21 200 L -16 240"),

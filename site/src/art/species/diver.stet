@@ -38,7 +38,7 @@ fn head() -> PartSketch {
         dot(:ink, 77, -144, 4),
         dot(:ink, 36, -40, 4),
       ])
-      + [oval(:pink, 0, -132, 12, 10), dot(:ink, 0, -221, 4), dot(:ink, 0, -67, 4)],
+      + [oval(:nose, 0, -132, 12, 10), dot(:ink, 0, -221, 4), dot(:ink, 0, -67, 4)],
     attachments: eye(23, -160, round_eye(16)).pair()
       + trim("porthole", 112, -140, [box(:gold, 6, 0, 34, 70, corner: 12)]).pair()
       + [crest("air hose", 0, -240, air_hose)],

@@ -25,7 +25,7 @@ fn head() -> PartSketch {
       box(:white, -12, -79, 18, 18),
       box(:gold, 8, -79, 18, 18),
       line("M -100 -140 L 80 -206"),
-      oval(:pink, 0, -124, 20, 17),
+      oval(:nose, 0, -124, 20, 17),
     ],
     attachments: [
       trim("earring", 92, -152, [disc(:gold, 18, 24, 14), disc(:skin, 6, 0, 18)]),
