@@ -63,6 +63,8 @@ const largest = {
     dials: Object.fromEntries(dials.map((dial, i) => [dial, (id + i) % 2 ? 10 : -10])),
     name: { head: `${"BCDFGHJKLMNP"[id]}ệệệệ`, middle: "pệệệệ", legs: "tệệệệ" },
     story: { head: words, middle: words, legs: words },
+    outfit: { hat: "crown", left: "cake", right: "cake" },
+    .../diver|ballerina|pirate/.test(species) && { tone: "very_dark" },
   })),
   older_names: [],
 };
@@ -76,6 +78,13 @@ test("the largest book goes from one browser to another, and gives the same shee
   await openCopy(away, copy);
   assert.equal(await sheets(away), await sheets(home));
   assert.ok(await shows(away, "Print 14 sheets"));
+});
+
+test("that copy is refused, and changes nothing, if it names a hat that doesn't exist", async () => {
+  await writeFile(join(folder, "bowler.json"), JSON.stringify(largest).replace("crown", "bowler"));
+  await choose(away, join(folder, "bowler.json"));
+  await until(() => shows(away, "isn’t a whole copy"));
+  assert.equal(await sheets(away), await sheets(home));
 });
 
 // Every shape, color and word on the sheets, from the back to the front.

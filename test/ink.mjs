@@ -148,7 +148,7 @@ test("sheets in color have color on them", async () => {
   }
 });
 
-test("sheets for coloring in have only ink and white paper, and keep their lines", async () => {
+async function checkSheetsForColoring() {
   const lines = await photograph(hiding(".tint, text") + ".drawing path { fill: white !important }"
     + ".drawing .line { fill: none !important }");
   await tab.click("Outlines only, for coloring in");
@@ -169,4 +169,26 @@ test("sheets for coloring in have only ink and white paper, and keep their lines
     const faded = countOn(sheet, (i) => hasFaded(lines, photo, i));
     assert.equal(faded, 0, `pixels of lines that have gone ${where}`);
   }
+}
+
+test("sheets for coloring in have only ink and white paper, and keep their lines", async () => {
+  await checkSheetsForColoring();
+});
+
+test("so do they once the diver is dressed up, which changes nobody else's picture", async () => {
+  const strips = () => tab.run(() => [...document.querySelectorAll(".picture-strip")].map((strip) => [
+    strip.dataset.species,
+    [...strip.querySelectorAll("path")].map((it) => it.getAttribute("d") + it.getAttribute("fill")).join(),
+  ]));
+
+  const before = await strips();
+  for (const label of [
+    "Make characters", "Bubbleglug", "Hat", "Pirate’s hat", "Skin", "Very dark",
+    "Left hand", "Broom", "Right hand", "Sword", "Print and fold",
+  ]) await tab.click(label);
+
+  // These are his head on the cover, and the head and middle on his own page.
+  const changed = (await strips()).filter(([, drawn], i) => drawn !== before[i][1]);
+  assert.deepEqual(changed.map(([species]) => species), ["diver", "diver", "diver"]);
+  await checkSheetsForColoring();
 });

@@ -1,6 +1,7 @@
 import json
 import test_tabs { BrowserTab, css, open_blank_tab, open_tab, wait }
 import ./art/dials { Dials }
+import ./art/outfit { Outfit }
 import ./book/book { Book }
 import ./book/character { Character }
 import ./helpers { add, cast, odd_book, open_workshop }
@@ -109,7 +110,7 @@ test "a tab that hasn't heard of another's work doesn't save over it" {
   expect cast(tab).size == 12 and tab.value("Eyes") == "4"
 }
 
-type Deed = dial | words | name | color | add | remove | move | title | undo | redo
+type Deed = dial | words | name | color | prop | add | remove | move | title | undo | redo
 
 fn carry_out(tab: BrowserTab, deed: Deed) {
   match deed {
@@ -120,6 +121,7 @@ fn carry_out(tab: BrowserTab, deed: Deed) {
       tab.press("enter")
     }
     :color => tab.click("Pea")
+    :prop => for label in ["Right hand", "Sword"] { tab.click(label) }
     :add => add(tab, "tiger")
     :remove => tab.click("Take out of the book")
     :move => for key in ["space", "right", "space"] { tab.press_in("Move Skelibop", key) }
@@ -141,7 +143,8 @@ fn after_both(deed: Deed, is_heard: Bool) -> Book {
   tab = open_tab("/", browser: if is_heard { "told" } else { "behind" })
   for label in ["Make characters", "Plum", "Cocoa", "Undo"] { tab.click(label) }
   var theirs = saved_book(tab)
-  theirs.update(Character { ..theirs.characters[0], dials: Dials { feet: 7 } })
+  outfit = Outfit { hat: :crown, left: :teacup, right: :teacup }
+  theirs.update(Character { ..theirs.characters[0], dials: Dials { feet: 7 }, outfit })
   theirs.add(theirs.newcomer(:bee, 0))
   theirs.dedication = "For Rosie"
   tab.store(:unsent, "book", json.encode(theirs), is_heard: is_heard)
