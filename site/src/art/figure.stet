@@ -22,7 +22,11 @@ pub fn fit(sketch: Sketch, outfit: Outfit, dials: Dials, band: Band, common: Wid
   claim result.outline.band == band and result.outline.widths == common
   claim every piece in result.pieces { piece.band == band }
 
-  // Every marking and every attachment is kept, with all of its shapes.
+  // The outline owes nothing to the outfit.
+  claim result.unbent == sketch.part(band).side.map(point => exaggerated(point, band, dials))
+  claim result.outline == Outline(result.unbent, band, own_widths(sketch, dials), common)
+
+  // Every marking and every attachment of the outfit is kept, with all of its shapes.
   spec attachments = outfit.attachments(sketch, band)
   claim result.markings.size == sketch.part(band).markings.size
   claim result.pieces.size == attachments.size

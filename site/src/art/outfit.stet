@@ -21,6 +21,16 @@ pub fn Outfit.held(self, hand: Hand) -> edit Prop {
 // All that's fixed to one part, from the back to the front. What the kind was drawn with is used as
 // it is, and anything else is borrowed.
 pub fn Outfit.attachments(self, sketch: Sketch, band: Band) -> List<Attachment> {
+  // Only a hat or what's in a hand can be left out.
+  claim every it in sketch.part(band).attachments {
+    it.role is :hat(_) | :holder(_) or result.has(it)
+  }
+
+  // No hat shows but the one that was chosen.
+  claim every it in result {
+    if it.role is :hat(worn) { worn == @hat }
+  }
+
   drawn = sketch.part(band).attachments.filter(it => @shows(it))
   match band {
     // The eyes come after a borrowed hat, so however large the two grow, it can't hide a pupil.

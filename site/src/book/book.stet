@@ -6,7 +6,7 @@ import ../art/props { Prop }
 import ../art/species { Species }
 import ../rules/names { NameProblem }
 import ./character { Character }
-import ./story { line_for }
+import ./story { first_story, line_for }
 
 // It takes two to mix, and scissors won't go through many more than twelve.
 pub const min_characters = 2
@@ -79,6 +79,15 @@ pub fn Book.newcomer(self, species: Species, seed: u32) -> Character {
     result.name.head != it.name.head
       and result.name.middle != it.name.middle
       and result.name.legs != it.name.legs
+  }
+
+  // The first of a kind is as it was drawn. A later one has a line that nobody else has.
+  claim if @characters.any(it => it.species == species) {
+    result.things().right != :nothing
+      and result.story.middle == line_for(result.things().right)
+      and every it in @characters { it.story.middle != result.story.middle }
+  } else {
+    result.things() == species.own_things() and result.story == first_story(species)
   }
 
   var character = Character(@unused_id(), species)

@@ -31,6 +31,8 @@ pub fn Character.things(self) -> Outfit { @outfit else @species.own_things() }
 pub fn Character.skin(self) -> Tone { @tone else @species.own_tone() }
 
 pub fn Character.set_skin(edit self, tone: Tone) {
+  claim @skin() == tone and self == Character { ..old self, tone: @tone }
+
   if tone != @skin() {
     @tone = if tone == @species.own_tone() { none } else { tone }
   }
@@ -38,6 +40,30 @@ pub fn Character.set_skin(edit self, tone: Tone) {
 
 // The middle words follow the props.
 pub fn Character.dress(edit self, things: Outfit) {
+  spec had = old @things()
+  spec words = old @story.middle
+  claim @things() == things
+
+  // The joins go by the kind and the dials, and those are left alone with all the rest.
+  claim self == Character { ..old self, outfit: @outfit, story: @story }
+  claim @story.head == old @story.head and @story.legs == old @story.legs
+
+  // Words that she wrote are never lost, and new ones are never about something that isn't there.
+  claim @story.middle == words
+    or words == line_for(had.left)
+    or words == line_for(had.right)
+    or words == line_for(:nothing)
+  claim @story.middle == words
+    or @story.middle == line_for(things.left)
+    or @story.middle == line_for(things.right)
+
+  // Nobody goes on about a prop that has been put down.
+  claim every hand: Hand {
+    if had.held(hand) != things.left and had.held(hand) != things.right {
+      @story.middle != line_for(had.held(hand))
+    }
+  }
+
   if things == @things() { return }
   if @next_subject(things) is some(prop) { @story.middle = line_for(prop) }
   @outfit = if things == @species.own_things() { none } else { things }
@@ -67,6 +93,21 @@ fn Character.next_subject(self, after: Outfit) -> Prop? {
 pub fn Character.wear(edit self, hat: Hat) { @dress(Outfit { ..@things(), hat }) }
 
 pub fn Character.hold(edit self, hand: Hand, prop: Prop) {
+  spec was = old @things().held(hand)
+  spec beside = if hand == :left { old @things().right } else { old @things().left }
+  spec words = old @story.middle
+  claim @things().held(hand) == prop and @things().hat == old @things().hat
+  claim beside == if hand == :left { @things().right } else { @things().left }
+  claim if prop == was {
+    @story.middle == words
+  } else if was != :nothing and words == line_for(was) and beside != was {
+    @story.middle == line_for(if prop != :nothing { prop } else { beside })
+  } else if words == line_for(:nothing) {
+    @story.middle == line_for(prop)
+  } else {
+    @story.middle == words
+  }
+
   var things = @things()
   things.held(hand) = prop
   @dress(things)
