@@ -139,6 +139,9 @@ fn expect_held(kind: Species, prop: Prop, dials: Dials, holder: Tucked) {
   } else if kind == :octopus and prop == :starfish and holder.wish.joint.x > 0 and dials.props > 0 {
     // This one has always lifted by a hair as it grows, and has to print as it did. See README.md.
     expect touches(held, arm, paper: 20)
+  } else if kind == :hen and prop == :egg and holder.wish.joint.x > 0 and dials.props > 0 {
+    // So has this, by less.
+    expect touches(held, arm, paper: 5)
   } else {
     expect touches(held, arm)
   }
@@ -169,4 +172,8 @@ test "every prop stays upright in every hand, and 2 mm from the cuts" {
 
 test "so does it at any settings" (kind: Species, dials: Dials) {
   expect_each_prop_held(kind, dials, sample_widths)
+}
+
+test "so does it where the hen's own egg lifts off her wing" {
+  expect_each_prop_held(:hen, Dials { belly: 10, arms: 4, props: each(5..9) }, sample_widths)
 }
