@@ -6,6 +6,7 @@ import ../art/props { Prop }
 import ../art/species { Species }
 import ../rules/names { NameProblem }
 import ./character { Character }
+import ./cover { Cover }
 import ./story { first_story, line_for }
 
 // It takes two to mix, and scissors won't go through many more than twelve.
@@ -19,6 +20,8 @@ pub type Book {
   pub readonly characters: List<Character>,
   pub title: CoverLine = "The Mixed-Up Creature Book",
   pub dedication: CoverLine = "",
+  // This is none while the book has the usual cover, as every older one does.
+  pub readonly cover: Cover? = none,
 }
   claim min_characters <= @characters.size <= max_characters
   // Nobody is in the book twice, and everybody has a name of their own.
@@ -26,8 +29,17 @@ pub type Book {
   claim every later in 0..@characters.size {
     every earlier in 0..later { are_different(@characters[earlier], @characters[later]) }
   }
+  claim if @cover is some(chosen) { is_mixture_of(chosen, @characters) }
 
 pub Book is Json
+
+// A character that was whole on the cover would be in the printed book twice.
+fn is_mixture_of(cover: Cover, characters: [Character]) -> Bool {
+  not cover.is_whole()
+    and characters.any(it => it.id == cover.head)
+    and characters.any(it => it.id == cover.middle)
+    and characters.any(it => it.id == cover.legs)
+}
 
 fn are_different(a: Character, b: Character) -> Bool {
   a.id != b.id and a.name.spelled() != b.name.spelled()
@@ -163,8 +175,25 @@ pub fn Book.remove(edit self, id: Int) {
   }
 
   at = @characters.find_where(it => it.id == id) else return
-  if @can_remove() { @characters.remove(at) }
+  if not @can_remove() { return }
+  @characters.remove(at)
+
+  // Its parts are handed over now, since a newcomer may be given its id. If everybody who's left
+  // has a part already, the cover stays a mixture whoever gets them.
+  if edit @cover is some(chosen) {
+    heir = @characters.find_where(it => not chosen.has(it.id)) else 0
+    chosen.hand_over(id, @characters[heir].id)
+  }
 }
+
+// Returns false unless it's a mixture of characters that are in the book.
+pub fn Book.choose_cover(edit self, cover: Cover) -> ignorable Bool {
+  if not is_mixture_of(cover, @characters) { return false }
+  @cover = cover
+  true
+}
+
+pub fn Book.forget_cover(edit self) { @cover = none }
 
 // Replaces the character that has the same id.
 pub fn Book.update(edit self, character: Character) {

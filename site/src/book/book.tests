@@ -101,6 +101,49 @@ test "a move leaves the others in order" {
   expect names_in(book)[..4] == ["Bubbleglug", "Cluckledoo", "Skelibop", "Ribbiton"]
 }
 
+test "any mixture can be chosen for the cover, but not a whole character or a stranger's part" {
+  var book = Book.sample()
+  for (head, middle, legs) in [(2, 2, 2), (6, 0, 1), (2, 6, 1), (2, 0, 6)] {
+    expect not book.choose_cover(Cover { head, middle, legs }) and book == Book.sample()
+  }
+
+  for (head, middle, legs) in [(2, 0, 1), (2, 2, 1), (2, 1, 2), (1, 2, 2)] {
+    cover = Cover { head, middle, legs }
+    expect book.choose_cover(cover) and book.cover == cover
+  }
+
+  book.forget_cover()
+  expect book == Book.sample()
+}
+
+test "the parts of one who's taken out go to the first who has none, and not to a newcomer" {
+  var book = Book.sample()
+  book.choose_cover(Cover { head: 5, middle: 0, legs: 5 })
+  book.remove(5)
+  book.add(book.newcomer(:bee, 0))
+  expect book.find(5)?.species == :bee and book.cover == Cover { head: 1, middle: 0, legs: 1 }
+}
+
+test "whoever is taken out of three, any cover keeps its other parts and stays a mixture" {
+  var three = Book.sample()
+  for id in 3..6 { three.remove(id) }
+  for i in 0..27 {
+    before = Cover { head: i / 9, middle: i / 3 % 3, legs: i % 3 }
+    for gone in 0..3 {
+      var book = copy three
+      if not book.choose_cover(before) { continue }
+      book.remove(gone)
+      after = book.cover else panic("her choice was forgotten")
+      expect Set.of(Band.all.map(band => after.owner(band))).size == 2 and not after.has(gone)
+      expect Band.all.all(it => before.owner(it) == gone or after.owner(it) == before.owner(it))
+
+      // The last two stay, and so do their parts.
+      book.remove(after.head)
+      expect book.cover == after
+    }
+  }
+}
+
 test "a saved book reads back, unless it has been given twins" {
   saved = json.encode(Book.sample())
   expect json.try_decode<Book>(saved) == Book.sample()

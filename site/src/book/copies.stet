@@ -4,12 +4,14 @@ import ../art/dials { Dial }
 import ../rules/names { Name }
 import ./book { Book, CoverLine }
 import ./character { Character }
+import ./cover { Cover }
 
 // It's laid out as the saved book is, so the text of an unread one can be mended and opened.
 data Contents {
   title: CoverLine,
   dedication: CoverLine,
   characters: List<Character>,
+  cover: Cover? = none,
   // Earlier releases made some names that can't be typed today, and their books must be copied too.
   // Any such name that isn't listed here was put in by something else.
   older_names: List<Name> = [],
@@ -22,6 +24,7 @@ pub fn write(book: Book) -> Text {
     title: book.title,
     dedication: book.dedication,
     characters: book.characters,
+    cover: book.cover,
     older_names: book.characters.map(it => it.name).filter(it => not it.can_be_typed()),
   })
 }
@@ -36,6 +39,7 @@ pub fn read(text: Str) -> Book? {
   var book = try Book.of(contents.characters)
   book.title = contents.title
   book.dedication = contents.dedication
+  if contents.cover is some(chosen) and not book.choose_cover(chosen) { return none }
   has_good_names = book.characters.all(it => {
     it.name.is_a_word() and (it.name.can_be_typed() or contents.older_names.has(it.name))
   })

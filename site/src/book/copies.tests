@@ -19,6 +19,7 @@ test "a copy from the first release that made them opens with all that it holds"
   book = read(first_copy) else panic("it was refused")
   expect book.title == "Zoë’s Odd Bods" and book.dedication == "For Rosie"
   expect book.characters.map(it => it.name.hyphenated()) == ["Jane-li-bop", "Bub-ble-glug"]
+  expect book.cover is none
   bee = book.characters[0]
   expect bee.species == :bee and bee.coat == :plum
   expect Dial.all.map(dial => bee.dials.at(dial)) == [1, 2, 3, 4, 5, 6, 7, -10, 9]
@@ -49,6 +50,8 @@ type Edit =
   | dress(Outfit?, Tone?)
   | rename(List<Key>)
   | cover(CoverLine, CoverLine)
+  | choose_cover(u8, u8, u8)
+  | forget_cover
 
 test "whatever is made of the book, its copy opens as the same book" (edits: List<Edit>) {
   var book = Book.sample()
@@ -68,6 +71,11 @@ test "whatever is made of the book, its copy opens as the same book" (edits: Lis
         book.title = title
         book.dedication = dedication
       }
+      :choose_cover(head, middle, legs) => {
+        ids = [head, middle, legs].map(at => book.characters[at % book.characters.size].id)
+        book.choose_cover(Cover { head: ids[0], middle: ids[1], legs: ids[2] })
+      }
+      :forget_cover => book.forget_cover()
     }
   }
 
@@ -144,6 +152,26 @@ test "a copy is refused if a hat, a prop or a tone is unknown, or some of an out
   )
 
   expect read(dressed.replace(part, altered)) is none
+}
+
+test "a copy or a saved book is refused unless its cover is a mixture of its own characters" {
+  chosen =
+    first_copy.replace(`"older_names"`, `"cover":{"head":6,"middle":6,"legs":2},"older_names"`)
+  expect read(chosen)?.cover == Cover { head: 6, middle: 6, legs: 2 }
+  expect json.try_decode<Book>(chosen) == read(chosen)
+
+  (part, altered) = each(
+    (`"head":6`, `"head":0`),
+    (`"middle":6`, `"middle":1`),
+    (`"legs":2`, `"legs":-1`),
+    (`"legs":2`, `"legs":6`),
+    (`"legs":2`, `"legs":null`),
+    (`"middle":6,`, ""),
+    (`"id":6`, `"id":7`),
+  )
+
+  expect read(chosen.replace(part, altered)) is none
+  expect json.try_decode<Book>(chosen.replace(part, altered)) is none
 }
 
 test "no copy that's cut short is opened" {
