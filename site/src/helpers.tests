@@ -44,6 +44,16 @@ pub fn pictured(tab: BrowserTab) -> List<Text> {
   })
 }
 
+// The same for the front cover, and then the name that Print and fold gives it.
+pub fn front_cover(tab: BrowserTab) -> Text {
+  tab.click("Print and fold")
+  kinds = [1, 2, 3].map(strip => {
+    tab.attribute(css(".cover-picture > :nth-child({strip})"), "data-species") else "nothing"
+  })
+
+  "{kinds.join("/")}: {tab.texts(css(".cover-creature b")).join("")}"
+}
+
 // The points of the one path that a selector finds.
 pub fn points_of(tab: BrowserTab, selector: Str) -> List<(Int, Int)> {
   path = tab.attribute(css(selector), "d") else panic("that isn't a path")

@@ -36,7 +36,7 @@ view FrontCover() {
     transform="translate({F64(picture_center) * (1.0 - @scale)} 2450) scale({@scale})"
   >
     for band in Band.all key band {
-      <PictureStrip character={on_cover.character(band, studio.book)} band={band}/>
+      <PictureStrip character={on_cover(studio.book).character(band, studio.book)} band={band}/>
     }
     <rect class="frame" width={page_width} height={page_height}/>
   </g>

@@ -16,6 +16,9 @@
     box-shadow: 0 1px 3px #3b1d0a30;
   }
   .settings > button { min-height: 2.8rem; font-size: 1.1rem }
+  .cover-creature { display: flex; flex-wrap: wrap; align-items: end; gap: 0.5rem }
+  .cover-creature p { margin: 0 auto 0 0 }
+  .cover-creature b { display: block; font: bold 1.4rem var(--font-book); overflow-wrap: anywhere }
   .preview { display: grid; gap: 1.5rem }
 }
 

@@ -3,6 +3,7 @@ import icons { Icon }
 import json { Json }
 import storage
 import ../book/book { max_cover_length }
+import ../book/mixture { on_cover }
 import ../rules/folding { Printer }
 import ../studio
 import ./instructions { Instructions }
@@ -31,6 +32,7 @@ pub view Printing() {
   <div class="printing">
     <div class="settings screen-only">
       <CoverFields/>
+      <CoverCreature/>
       <fieldset>
         <legend>"Your printer prints on"</legend>
         for choice in Printer.all key choice {
@@ -89,4 +91,15 @@ view CoverFields() {
       on.change={studio.end_gesture()}
     />
   </label>
+}
+
+view CoverCreature() {
+  live name = on_cover(studio.book).name(studio.book)
+
+  <div class="cover-creature">
+    <p role="status">"On the cover" <b>{@name.spelled()}</b></p>
+    <button disabled={studio.book.cover is none} on.click={studio.change(it => it.forget_cover())}>
+      "Usual cover"
+    </button>
+  </div>
 }
