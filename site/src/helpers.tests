@@ -44,7 +44,14 @@ pub fn pictured(tab: BrowserTab) -> List<Text> {
   })
 }
 
-// The same for the front cover, and then the name that Print and fold gives it.
+// Opens the book at these characters' head, middle and legs.
+pub fn turn_to(tab: BrowserTab, head: Str, middle: Str, legs: Str) {
+  for label in ["Flip through", "{head}’s head", "{middle}’s middle", "{legs}’s legs"] {
+    tab.click(label)
+  }
+}
+
+// The kinds on the front cover, and then the name that Print and fold gives it.
 pub fn front_cover(tab: BrowserTab) -> Text {
   tab.click("Print and fold")
   kinds = [1, 2, 3].map(strip => {

@@ -7,6 +7,7 @@ import ./art/figure { Part }
 import ./art/species { Species }
 import ./book/book { Book }
 import ./book/character { Character }
+import ./book/mixture { Mixture }
 import ./book/story { max_line_length }
 import ./rules/layout { Band }
 import ./rules/names { Name }
@@ -152,6 +153,16 @@ pub fn remove(id: Int) {
   at = @book.characters.find_where(it => it.id == id) else return
   change(it => it.remove(id))
   choose(@book.characters[min(at, @book.characters.size - 1)].id)
+}
+
+// Another tab may have taken out one of these characters, and given its id to a newcomer.
+pub fn put_on_cover(showing: Mixture) {
+  shown = copy @book
+  cover = showing.as_cover(shown)
+  change(it => {
+    ids = Band.all.map(band => cover.owner(band))
+    if ids.all(id => it.find(id)?.species == shown.find(id)?.species) { it.choose_cover(cover) }
+  })
 }
 
 pub fn replace_book(opened: Book) {

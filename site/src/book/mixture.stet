@@ -3,6 +3,7 @@ import ../rules/layout { Band }
 import ../rules/names { Name }
 import ./book { Book }
 import ./character { Character }
+import ./cover { Cover }
 
 // These count pages turned, and wrap around, so a mixture suits a book of any length.
 pub data Mixture { head: Int, middle: Int, legs: Int }
@@ -72,6 +73,18 @@ pub fn Mixture.sentence(self, book: Book) -> Text {
 
 pub fn Mixture.is_whole(self, book: Book) -> Bool {
   Band.all.all(band => @position(band, book) == @position(:head, book))
+}
+
+pub fn Mixture.is_on_cover(self, book: Book) -> Bool {
+  Band.all.all(band => @position(band, book) == on_cover(book).position(band, book))
+}
+
+pub fn Mixture.as_cover(self, book: Book) -> Cover {
+  Cover {
+    head: @character(:head, book).id,
+    middle: @character(:middle, book).id,
+    legs: @character(:legs, book).id,
+  }
 }
 
 pub fn count(book: Book) -> Int { book.characters.size.pow(3) }

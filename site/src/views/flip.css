@@ -102,6 +102,10 @@
 
 .sentence { min-height: 4.2em; margin-top: 0.5rem; font: italic 1.25rem/1.4 var(--font-heading) }
 
+.cover-button { display: flex; align-items: center; gap: 0.7rem }
+.cover-button button { flex: none }
+.cover-button small { line-height: 1.2 }
+
 .choices { display: grid; grid-template-columns: repeat(6, 1fr); gap: 0.3rem }
 .choices h3 {
   grid-column: 1 / -1;

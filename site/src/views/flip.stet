@@ -16,6 +16,9 @@ var open_at = Mixture { head: 2, middle: 0, legs: 1 }
 var turning = Map<Band, Turn>()
 var turns_made = 0
 
+// Undo has to be within reach after that, in this room too.
+pub var has_chosen_a_cover = false
+
 fn showing(band: Band) -> Character { @open_at.character(band, studio.book) }
 
 action turn(band: Band, pages: Int) {
@@ -45,6 +48,11 @@ fn unmix() {
   for band in Band.all { turn_to(band, @open_at.position(:head, studio.book)) }
 }
 
+fn put_on_cover() {
+  studio.put_on_cover(@open_at)
+  @has_chosen_a_cover = true
+}
+
 pub view FlipThrough() {
   <div class="flip-through">
     <div class="table-top">
@@ -63,6 +71,7 @@ pub view FlipThrough() {
           "Match the head"
         </button>
       </div>
+      <CoverButton/>
       for band in Band.all key band { <Choices band={band}/> }
     </div>
   </div>
@@ -81,6 +90,24 @@ view Caption() {
       }
     </h2>
     <p class="sentence">{@open_at.sentence(studio.book)}</p>
+  </div>
+}
+
+view CoverButton() {
+  live is_on_cover = @open_at.is_on_cover(studio.book)
+  live is_whole = @open_at.is_whole(studio.book)
+
+  <div class="cover-button">
+    <button disabled={@is_on_cover or @is_whole} on.click={put_on_cover()}>
+      if @is_on_cover {
+        <Icon name={icons.check}/>
+        "On the cover"
+      } else {
+        <Icon name={icons.book_image}/>
+        "Put on the cover"
+      }
+    </button>
+    if @is_whole { <small class="muted">"Only a mixture can go on the cover."</small> }
   </div>
 }
 

@@ -97,7 +97,7 @@ view CoverCreature() {
   live name = on_cover(studio.book).name(studio.book)
 
   <div class="cover-creature">
-    <p role="status">"On the cover" <b>{@name.spelled()}</b></p>
+    <p role="status">"On the cover " <b>{@name.spelled()}</b></p>
     <button disabled={studio.book.cover is none} on.click={studio.change(it => it.forget_cover())}>
       "Usual cover"
     </button>
