@@ -66,6 +66,7 @@ const largest = {
     outfit: { hat: "crown", left: "cake", right: "cake" },
     .../diver|ballerina|pirate/.test(species) && { tone: "very_dark" },
   })),
+  cover: { head: 11, middle: 9, legs: 10 },
   older_names: [],
 };
 

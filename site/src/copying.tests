@@ -3,7 +3,7 @@ import test_tabs { BoundingBox, BrowserTab, TestFile, css, open_tab, role, wait 
 import ./book/book { Book }
 import ./book/character { Character }
 import ./book/copies
-import ./helpers { add, cast, odd_book, open_workshop }
+import ./helpers { add, cast, front_cover, odd_book, open_workshop, turn_to }
 
 with test_tabs
 
@@ -68,6 +68,35 @@ test "a copy gives the same book and sheets in another browser, as one step that
 fn copy_with(characters: List<Character>) -> Text {
   copies.write(Book.sample())
     .replace(json.encode(Book.sample().characters), json.encode(characters))
+}
+
+test "a chosen cover outlasts a reload and goes into a copy, which is refused without its witch" {
+  set_time_limit(300s)
+  ribxapod = "frog/witch/octopus: Ribxapod"
+  home = open_tab("/")
+  turn_to(home, "Ribbiton", "Hexabel", "Squishypod")
+  home.click("Put on the cover")
+  home.reload()
+  expect front_cover(home) == ribxapod
+  file = save_copy(home)
+
+  away = open_tab("/", browser: "another")
+  choose_file(away, file.text().replace("{json.encode(Book.sample().characters[4])},", ""))
+  expect away.is_visible(refusal) and not away.is_visible("Replace my book")
+  expect book_in(away) == Book.sample()
+  open_copy(away, file.body)
+  expect front_cover(away) == ribxapod and sheets(away) == sheets(home)
+}
+
+test "a copy from before covers could be chosen has the usual one, even in place of a chosen one" {
+  older = `{"title":"The Mixed-Up Creature Book","dedication":"","characters":`
+    + json.encode(Book.sample().characters)
+    + `,"older_names":[]}`
+
+  tab = open_tab("/")
+  if each(false, true) { tab.click("Put on the cover") }
+  open_copy(tab, older)
+  expect front_cover(tab) == "diver/hen/skeleton: Bublebop" and tab.is_disabled("Usual cover")
 }
 
 test "a file that's refused or turned down changes nothing, and Redo still works" {
