@@ -4,6 +4,7 @@ import random
 import ../art/dials { Dials }
 import ../art/props { Prop }
 import ../art/species { Species }
+import ../rules/layout { Band }
 import ../rules/names { NameProblem }
 import ./character { Character }
 import ./cover { Cover }
@@ -52,6 +53,11 @@ pub proof fn names_are_never_shared(book: Book, one: Int, other: Int) {
   spec a = book.characters[one].name
   spec b = book.characters[other].name
   claim a.head + a.middle + a.legs != b.head + b.middle + b.legs
+}
+
+// And this says without `is_mixture_of` that a cover never calls for somebody who isn't there.
+pub proof fn cover_has_no_strangers(book: Book, band: Band) {
+  claim if book.cover is some(chosen) { book.find(chosen.owner(band)) is not none }
 }
 
 pub fn Book.find(self, id: Int) -> read Character? { @characters.first_where(it => it.id == id) }
@@ -156,6 +162,7 @@ pub fn Book.add(edit self, character: Character) -> ignorable Bool {
   claim result
     == (not old @is_full() and every it in old @characters { are_different(it, character) })
   claim @characters == if result { old @characters + [character] } else { old @characters }
+  claim @cover == old @cover
 
   if @is_full() or not @characters.all(it => are_different(it, character)) { return false }
   @characters.push(character)
@@ -174,6 +181,14 @@ pub fn Book.remove(edit self, id: Int) {
     @characters == (old @characters)[..gone] + (old @characters)[gone + 1..]
   }
 
+  // Her choice of cover loses only the parts of one who has gone.
+  claim (@cover is none) == (old @cover is none)
+  claim if old @cover is some(before) and @cover is some(after) {
+    every band: Band {
+      after.owner(band) == before.owner(band) or (before.owner(band) == id and old @can_remove())
+    }
+  }
+
   at = @characters.find_where(it => it.id == id) else return
   if not @can_remove() { return }
   @characters.remove(at)
@@ -188,12 +203,25 @@ pub fn Book.remove(edit self, id: Int) {
 
 // Returns false unless it's a mixture of characters that are in the book.
 pub fn Book.choose_cover(edit self, cover: Cover) -> ignorable Bool {
+  spec is_in_book = every band: Band {
+    any it in old @characters { it.id == cover.owner(band) }
+  }
+
+  claim result == (is_in_book and (cover.head != cover.middle or cover.head != cover.legs))
+  claim @cover == if result { some(cover) } else { old @cover }
+  claim @characters == old @characters and @title == old @title and @dedication == old @dedication
+
   if not is_mixture_of(cover, @characters) { return false }
   @cover = cover
   true
 }
 
-pub fn Book.forget_cover(edit self) { @cover = none }
+pub fn Book.forget_cover(edit self) {
+  claim @cover is none
+  claim @characters == old @characters and @title == old @title and @dedication == old @dedication
+
+  @cover = none
+}
 
 // Replaces the character that has the same id.
 pub fn Book.update(edit self, character: Character) {
@@ -205,6 +233,7 @@ pub fn Book.update(edit self, character: Character) {
 
   claim if fails { identical(self, old self) }
   claim @characters.size == old @characters.size
+  claim @cover == old @cover
   claim if succeeds {
     every i, it in old @characters {
       @characters[i] == if it.id == character.id { character } else { it }
@@ -222,6 +251,7 @@ pub fn Book.update(edit self, character: Character) {
 pub fn Book.move(edit self, from: Int, to: Int) {
   require 0 <= from < @characters.size and 0 <= to < @characters.size
   claim is_permutation(@characters, old @characters) and @characters[to] == (old @characters)[from]
+  claim @cover == old @cover
 
   // The others keep their order.
   claim @characters[..to] + @characters[to + 1..]

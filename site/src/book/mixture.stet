@@ -13,6 +13,16 @@ const usual_cover = Mixture { head: 1, middle: 2, legs: 0 }
 
 // What the front cover shows.
 pub fn on_cover(book: Book) -> Mixture {
+  claim if book.cover is some(chosen) {
+    result.character(:head, book).id == chosen.head
+      and result.character(:middle, book).id == chosen.middle
+      and result.character(:legs, book).id == chosen.legs
+  } else {
+    result.position(:head, book) == 1
+      and result.position(:middle, book) == 2 % book.characters.size
+      and result.position(:legs, book) == 0
+  }
+
   chosen = book.cover else return usual_cover
   Mixture {
     head: position_of(chosen.head, book),
@@ -76,10 +86,17 @@ pub fn Mixture.is_whole(self, book: Book) -> Bool {
 }
 
 pub fn Mixture.is_on_cover(self, book: Book) -> Bool {
+  claim result == every band: Band {
+    @character(band, book).id == on_cover(book).character(band, book).id
+  }
+
   Band.all.all(band => @position(band, book) == on_cover(book).position(band, book))
 }
 
 pub fn Mixture.as_cover(self, book: Book) -> Cover {
+  claim every band: Band { result.owner(band) == @character(band, book).id }
+  claim result.is_whole() == @is_whole(book)
+
   Cover {
     head: @character(:head, book).id,
     middle: @character(:middle, book).id,

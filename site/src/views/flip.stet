@@ -107,7 +107,9 @@ view CoverButton() {
         "Put on the cover"
       }
     </button>
-    if @is_whole { <small class="muted">"Only a mixture can go on the cover."</small> }
+    if @is_whole {
+      <small class="muted">"Only a mixture can go on the cover."</small>
+    }
   </div>
 }
 
