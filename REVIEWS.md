@@ -54,3 +54,59 @@ or other browser was tried.
   behind, and it put a new octopus on the cover in place of the old one that it showed. That isn't counted.
 - Two slips, planted in a scratch copy: leaving out a borrowed hat and prop, and changing a letter of a
   typed name before it's split. Every claim still proved, so README.md now calls those only tested.
+
+## 2027-01-09, of 4196a31
+
+A second review of the same code, which looked where the first didn't. Two more bugs were found, and
+both are small. The one above is still open.
+
+### Bug: Ctrl+Z puts one character's words into another's
+
+- **Input.** From the sample, go to Make characters. In the skeleton's head words, select everything,
+  press Backspace, and type Grandad Joe. Click Cluckledoo, and press Ctrl+Z.
+- **Right answer.** The hen's words stay as they are, since she never touched them. The key should
+  either bring back the skeleton's words or do nothing.
+- **What it did.** The hen's words became "This terribly fussy henThis rattly old skeleton", and the
+  skeleton kept Grandad Joe. That's saved, outlasts a reload, and is on the sheets. The page's own Undo
+  mends it, if she presses that before a reload.
+- **Also.** With Bubbleglug in place of the hen, the field shows both lines while the book keeps only
+  the diver's, and Ctrl+Y then saves "This daring deep-sea diverGrandad JoeGrandad Joe". If she stays on
+  the skeleton, and presses Undo and then Ctrl+Z, it gets its old line twice over. Ctrl+Z did no harm to
+  another character when the first line had been typed over, added to, or deleted a letter at a time.
+
+### Bug: in a book of two, Mix them up may never mix them
+
+- **Input.** Take out all but Skelibop and Bubbleglug. In Flip through, press Match the head, and then
+  press Mix them up twenty times.
+- **Right answer.** Mixtures, as the button says. This book has six, and README.md allows a book of two.
+- **What it did.** It showed Bubbleglug and Skelibop in turn, each of them whole, and never a mixture.
+  Starting from Skeliglug, it only ever goes between that and Bubblebop.
+
+### For the owner to decide
+
+- **Scrolling by touch can turn a dial.** On a phone's screen, swipe upward from the right end of the
+  Head dial's track. The page scrolls, and Head goes from 0 to 8 and is saved. Undo brings it back. That's
+  how Chromium's sliders work, but there are nine of them to scroll past.
+- **With high contrast turned on, the colors can't be told apart.** Every button under Color but the
+  chosen one is an empty ring, with no name showing. The pictures and sheets keep their colors.
+
+### What was tried
+
+All of it was on the released page in Chromium. Touch, phone screens and high contrast were emulated.
+Apart from what's above, none of it went wrong.
+
+- The browser's own undo and redo keys in the words, the name and the title, and an input method that
+  runs past the dedication's 40 letters.
+- A book of twelve on screens from 320 pixels wide. A drag by touch, 30 moves by keyboard, and 30 drags
+  by mouse in a row that wraps. Double-clicks in the gallery and the pickers.
+- Each kind beside eleven characters that pull the common neck or waist to an extreme. Three sets of 24
+  such pictures were looked at, and no limb or hat had come loose.
+- Three earlier releases, built from the history. Their books opened in this one, and so did copies made
+  from them, with old names such as Schwartzschmidtdoo. A tab that still ran one couldn't spoil the new
+  book. The two later ones said that they couldn't save, but the first release's change went unseen.
+- Names with each of 2,900 letters that have a case, typed and then retyped with their hyphens. Copies
+  whose titles had slashes, control characters, half an emoji or 40 Chinese characters.
+- Undo, Redo and Save a copy with the storage full. After a crash, the sample stood in for her book for
+  under 0.1 s.
+- PDFs of twelve characters from a phone's screen, which had 14 pages on A3, A4, A5, Letter and Legal.
+  With the processor slowed six times, no step in that book took more than about a second.
