@@ -132,6 +132,32 @@ test "a file that's refused or turned down changes nothing, and Redo still works
   expect cast(tab) == ["Skelibop", "Bubbleglug", "Ribbiton", "Hexabel", "Squishypod"]
 }
 
+// She saves a copy of the sample, calls her book Mine, and chooses that copy. Returns the copy.
+fn ask_to_replace_mine(tab: BrowserTab) -> TestFile {
+  file = save_copy(tab)
+  tab.click("Print and fold")
+  tab.type("Title", "Mine")
+  choose_file(tab, file.body)
+  file
+}
+
+test "the question says that Undo can bring her book back straight afterwards, and it does" {
+  set_time_limit(120s)
+  tab = open_tab("/")
+  file = ask_to_replace_mine(tab)
+  expect tab.texts(css("dialog p")) == [
+    "It has 6 characters. Undo can bring yours back straight afterwards, but not always later."
+      + " To be sure of keeping yours, save a copy of it first.",
+  ]
+
+  tab.click("Keep my book")
+  expect save_copy(tab).text() == file.text().replace(Book.sample().title, "Mine")
+  open_copy(tab, file.body)
+  expect book_in(tab) == Book.sample()
+  tab.click("Undo")
+  expect tab.value("Title") == "Mine"
+}
+
 test "Undo brings back what another tab did while she was being asked" {
   (first, second) = (open_workshop(), open_workshop())
   choose_file(first, copies.write(odd_book(2)))
