@@ -158,6 +158,36 @@ test "the question says that Undo can bring her book back straight afterwards, a
   expect tab.value("Title") == "Mine"
 }
 
+type Later = changes(Int) | another_tab | reload
+
+test "wherever Undo stops short of her book, she was warned, and told to save a copy" {
+  set_time_limit(300s)
+  (later, is_in_reach) = each(
+    (Later.changes(199), true),
+    (Later.changes(200), false),
+    (Later.another_tab, false),
+    (Later.reload, false),
+  )
+
+  tab = open_tab("/")
+  _ = ask_to_replace_mine(tab)
+  question = tab.texts(css("dialog p"))[0]
+  for label in ["Replace my book", "Make characters"] { tab.click(label) }
+  match later {
+    :changes(count) => for i in 0..count { tab.press_in("Feet", ["right", "left"][i % 2]) }
+    :another_tab => open_tab("/").click("Put on the cover")
+    :reload => {
+      tab.reload()
+      tab.click("Make characters")
+    }
+  }
+
+  wait(1s)
+  while tab.is_enabled("Undo") { tab.click("Undo") }
+  expect (book_in(tab).title == "Mine") == is_in_reach
+  expect is_in_reach or (question.contains("not always later") and question.contains("save a copy"))
+}
+
 test "Undo brings back what another tab did while she was being asked" {
   (first, second) = (open_workshop(), open_workshop())
   choose_file(first, copies.write(odd_book(2)))
