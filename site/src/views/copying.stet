@@ -29,7 +29,9 @@ action open_copy(file: File) {
   title = if book.title.is_blank() { "this copy" } else { "“{book.title}”" }
   is_wanted = await dialog.confirm(
     "Replace your book with {title}?",
-    detail: "It has {book.characters.size} characters. Until you leave this page, Undo will bring yours back.",
+    detail: "It has {book.characters.size} characters."
+      + " Undo can bring yours back straight afterwards, but not always later."
+      + " To be sure of keeping yours, save a copy of it first.",
     accept: "Replace my book",
     decline: "Keep my book",
   )
