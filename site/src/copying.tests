@@ -3,22 +3,13 @@ import test_tabs { BoundingBox, BrowserTab, TestFile, css, open_tab, role, wait 
 import ./book/book { Book }
 import ./book/character { Character }
 import ./book/copies
-import ./helpers { add, cast, front_cover, odd_book, open_workshop, turn_to }
+import ./helpers {
+  add, cast, choose_file, front_cover, odd_book, open_copy, open_workshop, turn_to,
+}
 
 with test_tabs
 
 const refusal = "“chosen.json” isn’t a whole copy of a book, so it wasn’t opened."
-
-fn choose_file(tab: BrowserTab, contents: [u8]) {
-  tab.add_file("chosen.json", "application/json", contents)
-  tab.type("Open a copy", "chosen.json")
-  wait(1s)
-}
-
-fn open_copy(tab: BrowserTab, contents: [u8]) {
-  choose_file(tab, contents)
-  tab.click("Replace my book")
-}
 
 fn save_copy(tab: BrowserTab) -> TestFile {
   tab.click("Save a copy")

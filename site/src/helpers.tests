@@ -1,7 +1,7 @@
 // Ways to read the page back, which its tests share.
 import json
 import random
-import test_tabs { BrowserTab, css, open_tab }
+import test_tabs { BrowserTab, css, open_tab, wait }
 import ./art/species { Species }
 import ./book/book { Book }
 
@@ -35,6 +35,21 @@ pub fn open_with(book: Book, room: Str) -> BrowserTab {
   tab.reload()
   tab.click(room)
   tab
+}
+
+pub fn saved_book(tab: BrowserTab) -> Book {
+  json.decode<Book>(tab.stored(:unsent, "book") else panic("nothing is saved"))
+}
+
+pub fn choose_file(tab: BrowserTab, contents: [u8]) {
+  tab.add_file("chosen.json", "application/json", contents)
+  tab.type("Open a copy", "chosen.json")
+  wait(1s)
+}
+
+pub fn open_copy(tab: BrowserTab, contents: [u8]) {
+  choose_file(tab, contents)
+  tab.click("Replace my book")
 }
 
 // The kinds of creature on the open book's right-hand page, from the head down.

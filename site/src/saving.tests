@@ -4,7 +4,7 @@ import ./art/dials { Dials }
 import ./art/outfit { Outfit }
 import ./book/book { Book }
 import ./book/character { Character }
-import ./helpers { add, cast, odd_book, open_workshop }
+import ./helpers { add, cast, odd_book, open_workshop, saved_book }
 
 with test_tabs
 
@@ -132,10 +132,6 @@ fn carry_out(tab: BrowserTab, deed: Deed) {
     :undo => tab.click("Undo")
     :redo => tab.click("Redo")
   }
-}
-
-fn saved_book(tab: BrowserTab) -> Book {
-  json.decode<Book>(tab.stored(:unsent, "book") else panic("nothing is saved"))
 }
 
 // What's saved once another tab has done some work, and this one has then done something.
