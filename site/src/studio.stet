@@ -58,6 +58,12 @@ var chosen_id = 0
 // The character that's on the workbench.
 pub live chosen: Character = @book.find(@chosen_id) else @book.characters[0]
 
+var times_chosen = 0
+
+// This changes whenever the bench may have gone to somebody else. An id alone wouldn't tell, since
+// a newcomer or a character in a copy can have the same one.
+pub live sitting = "{@times_chosen} {@chosen.id} {@chosen.species.name}"
+
 // Reading the sketches is slow, so it's done once.
 live sketches = Species.all.map(species => species.sketch())
 
@@ -79,6 +85,7 @@ pub fn new_seed() -> u32 { u32(Random.below(1 << 32)) }
 
 pub fn choose(id: Int) {
   @chosen_id = id
+  @times_chosen += 1
   end_gesture()
 }
 

@@ -183,3 +183,10 @@ test "in any field, Ctrl+Z and Ctrl+Y bring back only what it held for the same 
   expect typed[1..] == ["b{before}", before, "b{before}"]
   expect_undo_within(tab, field, who, held + typed)
 }
+
+test "she can type on at the end of a name that the page has tidied or put back" {
+  (key, expected) = each(("enter", "Bar-na-bys"), ("escape", "Ske-li-bops"))
+  tab = open_workshop()
+  retype(tab, "Name", "barnaby")
+  expect texts_after(tab, :name, [key, "s"])[1] == expected
+}

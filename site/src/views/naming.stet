@@ -4,6 +4,7 @@ import ../book/character { Character }
 import ../rules/layout { Band }
 import ../rules/names { Name, NameProblem }
 import ../studio
+import ./field { TextField }
 
 // What the field holds: a name that can be used, or the reason that it can't.
 type Reading = usable(Name) | refused(NameProblem)
@@ -56,14 +57,15 @@ pub view NameField(character: Character) {
 
   <div class="naming">
     <label for="name">"Name"</label>
-    <input
+    <TextField
       id="name"
       autocomplete="off"
       spellcheck="false"
       aria-describedby="name-hint name-reading"
       aria-invalid={@reading is :refused(_)}
-      value={@draft?.typed else @name.hyphenated()}
-      on.input={retype(value)}
+      text={@draft?.typed else @name.hyphenated()}
+      owner={studio.sitting}
+      on.type={retype(value)}
       on.blur={finish()}
       on.keydown.enter={finish()}
       on.keydown.escape={cancel()}

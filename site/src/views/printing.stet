@@ -6,6 +6,7 @@ import ../book/book { max_cover_length }
 import ../book/mixture { on_cover }
 import ../rules/folding { Printer }
 import ../studio
+import ./field { TextField }
 import ./instructions { Instructions }
 import ./sheets { Sheets }
 
@@ -68,10 +69,11 @@ pub view Printing() {
 view CoverFields() {
   <label>
     "Title"
-    <input
-      maxlength={max_cover_length}
-      value={studio.book.title}
-      on.input={studio.change(
+    <TextField
+      id="title"
+      max_length={max_cover_length}
+      text={studio.book.title}
+      on.type={studio.change(
         it => it.title = value.first_chars(max_cover_length),
         control: "title",
       )}
@@ -80,11 +82,12 @@ view CoverFields() {
   </label>
   <label>
     "Dedication"
-    <input
-      maxlength={max_cover_length}
+    <TextField
+      id="dedication"
+      max_length={max_cover_length}
       placeholder="For Rosie, with love from Gran"
-      value={studio.book.dedication}
-      on.input={studio.change(
+      text={studio.book.dedication}
+      on.type={studio.change(
         it => it.dedication = value.first_chars(max_cover_length),
         control: "dedication",
       )}

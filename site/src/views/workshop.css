@@ -25,7 +25,7 @@
 .dial small { display: flex; justify-content: space-between; gap: 0.3rem; font-weight: normal }
 
 .words { grid-column: 1 / -1; display: flex; align-items: center; gap: 0.8rem; font-weight: 600 }
-.words input { flex: 1; min-width: 0; font: italic 1.1rem var(--font-book) }
+.words :global(input) { flex: 1; min-width: 0; font: italic 1.1rem var(--font-book) }
 
 .coats { display: grid; grid-template-columns: repeat(5, 2.4rem); gap: 0.5rem 0.7rem }
 .coats h3 { grid-column: 1 / -1; margin: 0; font: 600 1rem var(--font-sans) }

@@ -8,6 +8,7 @@ import ../rules/layout { Band }
 import ../studio
 import ./bench { Bench, FittingNotes }
 import ./cast { Cast }
+import ./field { TextField }
 import ./naming { NameField }
 import ./wardrobe { Wardrobe }
 
@@ -37,11 +38,13 @@ view PartControls(character: Character, band: Band) {
     }
     <label class="words">
       "Words"
-      <input
+      <TextField
+        id="words-{band.name}"
         aria-label="Words for the {band.name}"
-        maxlength={max_line_length}
-        value={character.story.line(band)}
-        on.input={studio.retell(character.id, band, value)}
+        max_length={max_line_length}
+        text={character.story.line(band)}
+        owner={studio.sitting}
+        on.type={studio.retell(character.id, band, value)}
         on.change={studio.end_gesture()}
       />
     </label>
