@@ -1,4 +1,4 @@
-import test_tabs { BrowserTab, css, role }
+import test_tabs { BrowserTab, css, role, wait }
 import ./helpers { add, cast, open_workshop, pictured }
 
 with test_tabs
@@ -51,6 +51,21 @@ test "taking a character out puts the next on the bench, until two are left" {
   // The book was open at the hen's head, which has gone.
   tab.click("Flip through")
   expect pictured(tab) == ["skeleton", "skeleton", "diver"]
+}
+
+test "a double-click takes out one, as does a press a second later or just after picking" {
+  tab = open_workshop()
+  tab.double_click("Take out of the book")
+  expect cast(tab) == ["Bubbleglug", "Cluckledoo", "Ribbiton", "Hexabel", "Squishypod"]
+  tab.click("Undo")
+  expect cast(tab).size == 6 and tab.is_disabled("Undo")
+
+  for label in ["Skelibop", "Take out of the book"] { tab.click(label) }
+  wait(1s)
+  tab.click("Take out of the book")
+  expect cast(tab) == ["Cluckledoo", "Ribbiton", "Hexabel", "Squishypod"]
+  for label in ["Hexabel", "Take out of the book"] { tab.click(label) }
+  expect cast(tab) == ["Cluckledoo", "Ribbiton", "Squishypod"]
 }
 
 test "characters can be dragged into another order" {
