@@ -1,5 +1,6 @@
 import test_tabs { BrowserTab, css, role, wait }
-import ./helpers { add, cast, open_workshop, pictured }
+import ./book/book { Book }
+import ./helpers { add, cast, open_workshop, pictured, saved_book }
 
 with test_tabs
 
@@ -66,6 +67,28 @@ test "a double-click takes out one, as does a press a second later or just after
   expect cast(tab) == ["Cluckledoo", "Ribbiton", "Hexabel", "Squishypod"]
   for label in ["Hexabel", "Take out of the book"] { tab.click(label) }
   expect cast(tab) == ["Cluckledoo", "Ribbiton", "Squishypod"]
+}
+
+// The pointer stays where it is, so a later click goes to whatever has come under it.
+test "a burst of clicks takes out just the one that she picked, and does nothing else" {
+  set_time_limit(120s)
+  (clicks, gap) = each((2, 0ms), (2, 200ms), (2, 450ms), (3, 300ms))
+  tab = open_workshop()
+  tab.resize(each(1280, 390), 800)
+  for character in Book.sample().characters {
+    tab.click(character.name.spelled())
+    tab.hover("Take out of the book")
+    for _ in 0..clicks {
+      tab.pointer_down()
+      tab.pointer_up()
+      wait(gap)
+    }
+
+    expect saved_book(tab).characters == Book.sample().characters.filter(it => it != character)
+    wait(1s)
+    tab.click("Undo")
+    expect saved_book(tab) == Book.sample() and tab.is_disabled("Undo")
+  }
 }
 
 test "characters can be dragged into another order" {
