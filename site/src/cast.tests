@@ -44,7 +44,11 @@ test "taking a character out puts the next on the bench, until two are left" {
   tab.click("Hexabel")
   tab.click("Take out of the book")
   expect on_bench(tab) == "Squishypod"
-  for _ in 0..3 { tab.click("Take out of the book") }
+  for _ in 0..3 {
+    wait(1s)
+    tab.click("Take out of the book")
+  }
+
   expect cast(tab) == ["Skelibop", "Bubbleglug"] and on_bench(tab) == "Bubbleglug"
   expect tab.is_disabled("Take out of the book")
     and tab.is_visible("It takes two characters to mix.")
@@ -67,6 +71,13 @@ test "a double-click takes out one, as does a press a second later or just after
   expect cast(tab) == ["Cluckledoo", "Ribbiton", "Hexabel", "Squishypod"]
   for label in ["Hexabel", "Take out of the book"] { tab.click(label) }
   expect cast(tab) == ["Cluckledoo", "Ribbiton", "Squishypod"]
+}
+
+test "each press of a key takes out one, however quick" {
+  tab = open_workshop()
+  tab.press_in("Take out of the book", "enter")
+  tab.press("enter")
+  expect cast(tab) == ["Cluckledoo", "Ribbiton", "Hexabel", "Squishypod"]
 }
 
 // The pointer stays where it is, so a later click goes to whatever has come under it.

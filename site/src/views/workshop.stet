@@ -82,7 +82,27 @@ view Coats(character: Character) {
   </div>
 }
 
+// A press of Take out of the book: when it came, and who was on the bench after it.
+data Press { time_stamp: F64, sitting: Text }
+
+// A double-click takes half a second at most, unless her computer is set to allow longer. Time is
+// what counts, since a hand that shakes makes two single clicks of it. A key makes no clicks at all.
+fn is_double_click(first: Press, second: PointerEvent) -> Bool {
+  longest_gap = if second.click_count > 1 { 900.0 } else { 500.0 }
+  second.click_count > 0 and second.time_stamp - first.time_stamp <= longest_gap
+}
+
 view Actions(character: Character) {
+  var last_press: Press? = none
+
+  // The next character comes onto the bench at once, where a second click would take it out too.
+  fn take_out(click: PointerEvent) {
+    is_repeat =
+      @last_press is some(last) and last.sitting == studio.sitting and is_double_click(last, click)
+    if not is_repeat { studio.remove(character.id) }
+    @last_press = Press { time_stamp: click.time_stamp, sitting: studio.sitting }
+  }
+
   fn surprise() {
     seed = studio.new_seed()
     studio.adjust(character.id, it => it.surprise(seed))
@@ -99,7 +119,7 @@ view Actions(character: Character) {
     <button
       class="ghost"
       disabled={not studio.book.can_remove()}
-      on.click={studio.remove(character.id)}
+      on.click={take_out(event)}
     >
       <Icon name={icons.trash_2}/>"Take out of the book"
     </button>
