@@ -1,5 +1,6 @@
 import test_tabs { BrowserTab, css, open_tab, wait }
-import ./helpers { open_workshop, pictured, points_of }
+import ./book/book { Book }
+import ./helpers { open_with, open_workshop, pictured, points_of }
 
 with test_tabs
 
@@ -60,6 +61,39 @@ test "mixing them up turns every strip" {
     tab.click("Mix them up")
     wait(1s)
     for i, kind in pictured(tab) { expect kind != before[i] }
+  }
+}
+
+fn open_with_first(size: Int) -> BrowserTab {
+  var book = Book.sample()
+  for id in size..6 { book.remove(id) }
+  open_with(book, "Flip through")
+}
+
+test "in a book of two, mixing them up finds all six mixtures, and none twice running" {
+  set_time_limit(120s)
+  tab = open_with_first(2)
+  tab.click("Match the head")
+  var names = [caption(tab)[1]].list()
+  for i in 0..200 {
+    tab.click("Mix them up")
+    names.push(caption(tab)[1])
+    expect names[i + 1] != names[i]
+  }
+
+  expect Set.of(names[1..])
+    == Set.of(["Skeliglug", "Skeblebop", "Skebleglug", "Bublibop", "Bubliglug", "Bubblebop"])
+}
+
+test "in a book of three, mixing up a whole character turns every strip, and gives a mixture" {
+  set_time_limit(120s)
+  tab = open_with_first(3)
+  for _ in 0..200 {
+    tab.click("Match the head")
+    before = tab.texts(css(".caption h2 span"))
+    tab.click("Mix them up")
+    for i, syllable in tab.texts(css(".caption h2 span")) { expect syllable != before[i] }
+    expect not ["Skelibop", "Bubbleglug", "Cluckledoo"].has(caption(tab)[1])
   }
 }
 
