@@ -1,4 +1,5 @@
 // Where the book is open. Each strip can be at a different character.
+import random
 import ../rules/layout { Band }
 import ../rules/names { Name }
 import ./book { Book }
@@ -83,6 +84,29 @@ pub fn Mixture.sentence(self, book: Book) -> Text {
 
 pub fn Mixture.is_whole(self, book: Book) -> Bool {
   Band.all.all(band => @position(band, book) == @position(:head, book))
+}
+
+// What Mix them up shows next.
+pub fn Mixture.shuffled(self, book: Book, seed: u32) -> Mixture {
+  // It's never one character whole, and never the creature that was showing.
+  claim any band: Band {
+    result.character(band, book).id != result.character(:head, book).id
+  }
+
+  claim any band: Band { result.character(band, book).id != @character(band, book).id }
+
+  // Two characters would only swap back and forth, but with more, every strip turns.
+  claim if book.characters.size > 2 {
+    every band: Band { result.character(band, book).id != @character(band, book).id }
+  }
+
+  size = book.characters.size
+  var rng = random.new(seed)
+  Mixture {
+    head: (@position(:head, book) + 1 + rng.below(size - 1)) % size,
+    middle: (@position(:middle, book) + 1 + rng.below(size - 1)) % size,
+    legs: (@position(:legs, book) + 1 + rng.below(size - 1)) % size,
+  }
 }
 
 pub fn Mixture.is_on_cover(self, book: Book) -> Bool {

@@ -36,12 +36,9 @@ fn turn_to(band: Band, position: Int) {
   if pages != 0 { turn(band, pages) }
 }
 
-// Every strip moves, so a press never seems to do nothing.
 fn shuffle() {
-  size = studio.book.characters.size
-  for band in Band.all {
-    turn_to(band, (@open_at.position(band, studio.book) + 1 + Random.below(size - 1)) % size)
-  }
+  next = @open_at.shuffled(studio.book, studio.new_seed())
+  for band in Band.all { turn_to(band, next.position(band, studio.book)) }
 }
 
 fn unmix() {

@@ -86,7 +86,8 @@ view Coats(character: Character) {
 data Press { time_stamp: F64, sitting: Text }
 
 // A double-click takes half a second at most, unless her computer is set to allow longer. Time is
-// what counts, since a hand that shakes makes two single clicks of it. A key makes no clicks at all.
+// what counts, since a hand that shakes makes two single clicks of it. A key makes no clicks at
+// all.
 fn is_double_click(first: Press, second: PointerEvent) -> Bool {
   longest_gap = if second.click_count > 1 { 900.0 } else { 500.0 }
   second.click_count > 0 and second.time_stamp - first.time_stamp <= longest_gap
@@ -116,11 +117,7 @@ view Actions(character: Character) {
     >
       "Reset dials"
     </button>
-    <button
-      class="ghost"
-      disabled={not studio.book.can_remove()}
-      on.click={take_out(event)}
-    >
+    <button class="ghost" disabled={not studio.book.can_remove()} on.click={take_out(event)}>
       <Icon name={icons.trash_2}/>"Take out of the book"
     </button>
     if not studio.book.can_remove() {
