@@ -101,12 +101,16 @@ pub fn Mixture.shuffled(self, book: Book, seed: u32) -> Mixture {
   }
 
   size = book.characters.size
+  least_turns = if size > 2 { 3 } else { 1 }
+  choices = List
+    .filled_by(count(book), i => Mixture { head: i / size / size, middle: i / size, legs: i })
+    .filter(it => not it.is_whole(book) and @strips_to_turn(it, book) >= least_turns)
   var rng = random.new(seed)
-  Mixture {
-    head: (@position(:head, book) + 1 + rng.below(size - 1)) % size,
-    middle: (@position(:middle, book) + 1 + rng.below(size - 1)) % size,
-    legs: (@position(:legs, book) + 1 + rng.below(size - 1)) % size,
-  }
+  choices[rng.below(choices.size)]
+}
+
+fn Mixture.strips_to_turn(self, other: Mixture, book: Book) -> Int {
+  Band.all.count(band => @position(band, book) != other.position(band, book))
 }
 
 pub fn Mixture.is_on_cover(self, book: Book) -> Bool {
