@@ -64,7 +64,7 @@ test "every hat stays on every head and 2 mm from the cut, and a borrowed one hi
   kind = Species.all[each(0..Species.all.size)]
   sketch = kind.sketch()
   for hat in Hat.all[1..] {
-    // Only these two dials move a hat or size it.
+    // Only these two dials move a hat or size it, but for the frog's, which is tried below.
     for i in 0..21 * 21 {
       dials = Dials { head: i / 21 - 10, hat: i % 21 - 10 }
       part = fit(sketch, Outfit { ..kind.own_things(), hat }, dials, :head, sample_widths)
@@ -76,8 +76,12 @@ test "every hat stays on every head and 2 mm from the cut, and a borrowed one hi
 fn expect_worn(kind: Species, hat: Hat, part: Part) {
   at = part.pieces.find_where(it => it.wish.name == hat.noun) else panic("it isn't worn")
   worn = part.pieces[at]
+
+  // The frog's eyes count as his head, for a borrowed hat.
+  eyes = part.pieces.filter(it => kind == :frog and hat != :crown and it.wish.name == "eye")
   expect overlaps(part.outline.right + part.outline.left.reversed(), worn.shapes)
-  expect worn.size >= 50 and worn.shapes.all(shape => shape.points.all(it => it.y <= 3500))
+    or eyes.any(eye => overlaps(eye.shapes[0].points, worn.shapes))
+  expect worn.size >= 50 and worn.shapes.all(shape => shape.points.all(it => 250 <= it.y <= 3500))
   if hat == kind.own_things().hat { return }
   expect part.pieces[at..].count(it => it.wish.name == "eye" and it.behind_body().is_empty()) == 2
 }
@@ -176,4 +180,105 @@ test "so does it at any settings" (kind: Species, dials: Dials) {
 
 test "so does it where the hen's own egg lifts off her wing" {
   expect_each_prop_held(:hen, Dials { belly: 10, arms: 4, props: each(5..9) }, sample_widths)
+}
+
+// Marks the cells of one row of a grid whose middles are inside a border.
+fn paint_row(edit row: [Bool], y: Int, left: Int, cell: Int, border: [Point], to: Bool) {
+  var crossings = List<Int>()
+  for i, a in border {
+    b = border[(i + 1) % border.size]
+    if (a.y > y) != (b.y > y) { crossings.push(a.x + (b.x - a.x) * (y - a.y) / (b.y - a.y)) }
+  }
+
+  for ends in crossings.sorted().chunks(2) {
+    (from, until) = ((ends[0] - left).ceil_div(cell), (ends[1] - left).ceil_div(cell))
+    for column in max(from, 0)..min(until, row.size) { row[column] = to }
+  }
+}
+
+// A round shape's border, out to the edge of its ink.
+fn with_ink(shape: Shape) -> List<Point> {
+  count = F64(shape.points.size)
+  (x, y) =
+    (F64(shape.points.sum(it => Int(it.x))) / count, F64(shape.points.sum(it => Int(it.y))) / count)
+  shape.points.map(it => {
+    growth = 1.0 + F64(pen_width / 2) / (F64(it.x) - x).hypot(F64(it.y) - y)
+    Point.near(x + (F64(it.x) - x) * growth, y + (F64(it.y) - y) * growth)
+  })
+}
+
+// How much of a hat's area isn't behind what's drawn after it.
+fn percent_showing(part: Part, hat: Hat) -> Int {
+  at = part.pieces.find_where(it => it.wish.name == hat.noun) else panic("it isn't worn")
+  covers = part.pieces[at + 1..]
+    .flat_map(it => it.before_body())
+    .filter(it => it.style is :outlined(_))
+    .map(with_ink)
+  points = part.pieces[at].shapes.flat_map(it => it.points)
+  (xs, ys) = (points.map(it => it.x).sorted(), points.map(it => it.y).sorted())
+  (width, height) = (xs[xs.size - 1] - xs[0], ys[ys.size - 1] - ys[0])
+  cell = width / 100 + 1
+  var whole = 0, showing = 0
+  for i in 0..40 {
+    y = ys[0] + height * (2 * i + 1) / 80
+    var row = List.filled(100, false)
+    for shape in part.pieces[at].shapes { paint_row(edit row, y, xs[0], cell, shape.points, true) }
+    whole += row.count(it => it)
+    for border in covers { paint_row(edit row, y, xs[0], cell, border, false) }
+    showing += row.count(it => it)
+  }
+
+  100 * showing / whole
+}
+
+fn head_at(kind: Species, sketch: Sketch, hat: Hat, dials: Dials) -> Part {
+  fit(sketch, Outfit { ..kind.own_things(), hat }, dials, :head, sample_widths)
+}
+
+// Every way to set the three dials that size a head and what's on it, in steps of `step`.
+fn head_settings(step: Int) -> List<Dials> {
+  var all = List<Dials>()
+  for head in -10..=10 by step {
+    for eyes in -10..=10 by step {
+      for hat in -10..=10 by step { all.push(Dials { head, eyes, hat }) }
+    }
+  }
+
+  all
+}
+
+test "half of a borrowed hat shows at any settings, if there's room, and it's still worn" {
+  set_time_limit(120s)
+  (kind, hat) = (Species.all[each(0..Species.all.size)], Hat.all[each(1..Hat.all.size)])
+  if hat == kind.own_things().hat { return }
+  sketch = kind.sketch()
+  for dials in head_settings(if kind == :frog { 1 } else { 5 }) {
+    part = head_at(kind, sketch, hat, dials)
+    expect_worn(kind, hat, part)
+
+    // The largest eyes reach the page's top, and this hat is too wide for the gap. See README.md.
+    has_no_room = kind == :frog and hat == :pirates_hat and dials.eyes == 10 and dials.head >= 9
+    expect percent_showing(part, hat) >= if has_no_room { 46 } else { 50 }
+  }
+}
+
+// The number comes from the last release in which no hat was lifted, so don't bring it up to date.
+test "every head is drawn as it was, but for a borrowed hat on the frog" {
+  set_time_limit(120s)
+  var checksum: u64 = 0
+  for kind in Species.all {
+    sketch = kind.sketch()
+    for hat in Hat.all {
+      for dials in head_settings(10) {
+        for piece in head_at(kind, sketch, hat, dials).pieces {
+          if kind == :frog and hat != :crown and piece.wish.name == hat.noun { continue }
+          for point in piece.shapes.flat_map(it => it.points) {
+            checksum = checksum *% 31 +% u64.wrap(point.x * 10_000 + point.y)
+          }
+        }
+      }
+    }
+  }
+
+  expect checksum == 7_235_876_365_089_544_452
 }
