@@ -6,6 +6,7 @@ import ../rules/tuck { Piece, Tucked, tuck }
 import ./dials { Dials, factor }
 import ./outfit { Outfit }
 import ./pen { resized }
+import ./perch { perched }
 import ./sketch { Attachment, Sketch }
 
 // All that's drawn on one strip.
@@ -44,11 +45,24 @@ pub fn fit(sketch: Sketch, outfit: Outfit, dials: Dials, band: Band, common: Wid
       shape.moved(point => bend(exaggerated(point, band, dials), own, common))
     }),
     pieces: outfit.attachments(sketch, band).map(attachment => {
-      joint = bend(exaggerated(attachment.joint, band, dials), own, common)
-      tuck(posed(attachment, joint, dials), band)
+      piece = posed(attachment, band, dials, own, common)
+      tuck(
+        if attachment.rides_on_eyes {
+          perched(piece, eyes_of(sketch, dials, common))
+        } else {
+          piece
+        },
+        band,
+      )
     }),
     unbent,
   }
+}
+
+fn eyes_of(sketch: Sketch, dials: Dials, common: Widths) -> List<Tucked> {
+  own = own_widths(sketch, dials)
+  eyes = sketch.head.attachments.filter(it => it.role == :eye)
+  eyes.map(eye => tuck(posed(eye, :head, dials, own, common), :head))
 }
 
 // How wide the character would be at the cuts, if it had the book to itself.
@@ -95,7 +109,8 @@ fn eased(from: F64, to: F64, progress: F64) -> F64 {
   from + (to - from) * t * t * (3.0 - 2.0 * t)
 }
 
-fn posed(attachment: Attachment, joint: Point, dials: Dials) -> Piece {
+fn posed(attachment: Attachment, band: Band, dials: Dials, own: Widths, common: Widths) -> Piece {
+  joint = bend(exaggerated(attachment.joint, band, dials), own, common)
   Attachment { name, shapes, is_in_front, end, end_shapes, .. } = attachment
   piece = Piece { name, joint, shapes, is_in_front }
 

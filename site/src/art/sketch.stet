@@ -23,6 +23,8 @@ pub data Sketch {
   // About half the width of the head, for a borrowed hat to go by.
   hat_size: F64,
   has_flat_head: Bool = false,
+  // Eyes that stand on top of the head would hide a borrowed hat.
+  has_eyes_on_top: Bool = false,
 }
 
 pub fn Sketch.part(self, band: Band) -> read PartSketch {
@@ -43,6 +45,8 @@ pub data Attachment {
   joint: Point,
   shapes: List<Shape>,
   is_in_front: Bool = false,
+  // It's lifted when the eyes would hide too much of it.
+  rides_on_eyes: Bool = false,
   // A hand with its prop, or a foot, has a size of its own. It's measured from `end`.
   end: Point = Point { x: 0, y: 0 },
   end_shapes: List<Shape> = [],

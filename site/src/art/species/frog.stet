@@ -6,7 +6,14 @@ import ../sketch { Limb, PartSketch, Sketch, arm, eye, hat, leg }
 
 pub fn sketch() -> Sketch {
   limb = holding_arm()
-  Sketch { head: head(), middle: middle(limb), legs: legs(), limb, hat_size: 110 }
+  Sketch {
+    head: head(),
+    middle: middle(limb),
+    legs: legs(),
+    limb,
+    hat_size: 110,
+    has_eyes_on_top: true,
+  }
 }
 
 fn head() -> PartSketch {
