@@ -1,10 +1,8 @@
 import test_tabs { BrowserTab, css, role, wait }
 import ./book/book { Book }
-import ./helpers { add, cast, open_workshop, pictured, saved_book }
+import ./helpers { add, cast, on_bench, open_workshop, pictured, saved_book }
 
 with test_tabs
-
-fn on_bench(tab: BrowserTab) -> Text { tab.attribute(css(".bench > svg"), "aria-label") else "" }
 
 test "each character keeps its own dials" {
   tab = open_workshop()

@@ -4,18 +4,12 @@ import ./book/book { Book }
 import ./book/character { Character }
 import ./book/copies
 import ./helpers {
-  add, cast, choose_file, front_cover, odd_book, open_copy, open_workshop, turn_to,
+  add, cast, choose_file, front_cover, odd_book, open_copy, open_workshop, save_copy, turn_to,
 }
 
 with test_tabs
 
 const refusal = "“chosen.json” isn’t a whole copy of a book, so it wasn’t opened."
-
-fn save_copy(tab: BrowserTab) -> TestFile {
-  tab.click("Save a copy")
-  wait(1s)
-  tab.downloads().last() else panic("nothing was saved")
-}
 
 fn book_in(tab: BrowserTab) -> Book { json.decode<Book>(save_copy(tab).body) }
 
@@ -147,6 +141,16 @@ test "the question says that Undo can bring her book back straight afterwards, a
   expect book_in(tab) == Book.sample()
   tab.click("Undo")
   expect tab.value("Title") == "Mine"
+}
+
+test "the copy of a book with no title is Untitled book, and the question calls it this copy" {
+  tab = open_tab("/")
+  tab.click("Print and fold")
+  tab.type("Title", "")
+  file = save_copy(tab)
+  expect file.name == "Untitled book.json"
+  choose_file(tab, file.body)
+  expect tab.texts(css("dialog h2")) == ["Replace your book with this copy?"]
 }
 
 type Later = changes(Int) | another_tab | reload

@@ -4,7 +4,7 @@ import test_tabs { BrowserTab, css, open_tab, role, wait }
 import ./art/colors { Coat }
 import ./book/book { Book }
 import ./book/cover { Cover }
-import ./helpers { add, cast, front_cover, open_with, points_of, turn_to }
+import ./helpers { add, cast, front_cover, open_with, points_of, take_out, turn_to }
 
 with test_tabs
 
@@ -27,10 +27,6 @@ fn drag_hen_to_end(tab: BrowserTab) {
   tab.click("Make characters")
   tab.drag("Cluckledoo", "Squishypod")
   expect cast(tab)[5] == "Cluckledoo"
-}
-
-fn take_out(tab: BrowserTab, name: Str) {
-  for label in ["Make characters", name, "Take out of the book"] { tab.click(label) }
 }
 
 test "Print and fold names the usual cover, and has no choice to forget" {
@@ -118,6 +114,15 @@ test "the cover follows its characters as they're moved, dressed, recolored and 
   expect tab.attribute(css("{hens_head} > rect"), "fill") == Coat.plum.tint
   expect points_of(tab, "{hens_head} .left-side")
     == points_of(tab, "[aria-label='Sheet 7'] .picture-strip:first-child .left-side")
+}
+
+test "after a move, Flip through goes by places and the cover goes by characters" {
+  set_time_limit(120s)
+  tab = open_with_cluckliglug()
+  drag_hen_to_end(tab)
+  tab.click("Flip through")
+  expect tab.texts(css(".caption > *"))[..2] == ["Creature 74 of 216", "Ribliglug"]
+  expect is_offered(tab) and front_cover(tab) == cluckliglug
 }
 
 test "Usual cover goes by the order that the book has now, and one Undo brings her choice back" {

@@ -1,7 +1,7 @@
 // Ways to read the page back, which its tests share.
 import json
 import random
-import test_tabs { BrowserTab, css, open_tab, wait }
+import test_tabs { BrowserTab, TestFile, css, open_tab, wait }
 import ./art/species { Species }
 import ./book/book { Book }
 
@@ -39,6 +39,12 @@ pub fn open_with(book: Book, room: Str) -> BrowserTab {
 
 pub fn saved_book(tab: BrowserTab) -> Book {
   json.decode<Book>(tab.stored(:unsent, "book") else panic("nothing is saved"))
+}
+
+pub fn save_copy(tab: BrowserTab) -> TestFile {
+  tab.click("Save a copy")
+  wait(1s)
+  tab.downloads().last() else panic("nothing was saved")
 }
 
 pub fn choose_file(tab: BrowserTab, contents: [u8]) {
@@ -91,4 +97,10 @@ pub fn cast(tab: BrowserTab) -> List<Text> { tab.texts(css(".cast .tile")) }
 pub fn add(tab: BrowserTab, species: Str) {
   tab.click("Add a character")
   tab.click("Add the {species}")
+}
+
+pub fn on_bench(tab: BrowserTab) -> Text { tab.attribute(css(".bench > svg"), "aria-label") else "" }
+
+pub fn take_out(tab: BrowserTab, name: Str) {
+  for label in ["Make characters", name, "Take out of the book"] { tab.click(label) }
 }

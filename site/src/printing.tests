@@ -1,5 +1,5 @@
 import test_tabs { BrowserTab, css, open_tab }
-import ./helpers { add, open_workshop, points_of }
+import ./helpers { add, open_workshop, points_of, take_out }
 
 with test_tabs
 
@@ -94,6 +94,18 @@ test "the covers have the title, the dedication, and three creatures to find" {
   tab.type("Dedication", "For Rosie")
   expect tab.texts(css(".title")) == ["Odd Bods", "Bublidoo", "Cluckbiglug", "Squixaton"]
   expect tab.texts(css(".dedication")) == ["For Rosie"]
+}
+
+test "a book of the diver and the hen has widths, sheets and creatures to find of its own" {
+  set_time_limit(120s)
+  tab = open_tab("/")
+  for name in ["Skelibop", "Ribbiton", "Hexabel", "Squishypod"] { take_out(tab, name) }
+  tab.click("Bubbleglug")
+  expect tab.texts(css(".fitting li"))[..2]
+    == ["The neck is 22 mm wide already.", "The waist is let out from 43 to 48 mm."]
+  tab.click("Print and fold")
+  expect tab.is_visible("Print 4 sheets")
+  expect tab.texts(css(".wanted")) == ["Cluckbleglug", "Bubledoo", "Cluckbledoo"]
 }
 
 test "only the sheets are printed, at their true size" {
