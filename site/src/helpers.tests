@@ -99,7 +99,9 @@ pub fn add(tab: BrowserTab, species: Str) {
   tab.click("Add the {species}")
 }
 
-pub fn on_bench(tab: BrowserTab) -> Text { tab.attribute(css(".bench > svg"), "aria-label") else "" }
+pub fn on_bench(tab: BrowserTab) -> Text {
+  tab.attribute(css(".bench > svg"), "aria-label") else ""
+}
 
 pub fn take_out(tab: BrowserTab, name: Str) {
   for label in ["Make characters", name, "Take out of the book"] { tab.click(label) }

@@ -7,6 +7,7 @@ import ../book/book { max_characters }
 import ../book/character { Character }
 import ../rules/layout { Band, page_height }
 import ../studio
+import ../studio/shelf
 import ./strips { Figure }
 
 pub view Cast() {
@@ -14,7 +15,7 @@ pub view Cast() {
 
   <div class="cast">
     <Sortable
-      items={studio.book.characters}
+      items={shelf.book.characters}
       id={character => character.id}
       name={character => character.name.spelled()}
       label="The characters, in the book’s order"
@@ -32,8 +33,8 @@ pub view Cast() {
         </button>
       }
     </Sortable>
-    <button class="plain add" disabled={studio.book.is_full()} on.click={@is_adding = true}>
-      if studio.book.is_full() {
+    <button class="plain add" disabled={shelf.book.is_full()} on.click={@is_adding = true}>
+      if shelf.book.is_full() {
         "The book is full at {max_characters}"
       } else {
         <Icon name={icons.plus}/>
@@ -64,7 +65,7 @@ view Gallery(on.close) {
         >
           <Portrait character={Character(0, species)}/>
           <span>{species.label}</span>
-          if studio.book.characters.any(it => it.species == species) {
+          if shelf.book.characters.any(it => it.species == species) {
             <small>"in the book"</small>
           }
         </button>

@@ -6,12 +6,13 @@ import widgets/dialog
 import widgets/toasts
 import ../book/copies
 import ../studio
+import ../studio/shelf
 
 // Undo has to be within reach after that, in any room.
 pub var has_opened_a_copy = false
 
 fn save_copy() {
-  Files.download(File([copies.write(studio.book)], copies.file_name(studio.book)))
+  Files.download(File([copies.write(shelf.book)], copies.file_name(shelf.book)))
 }
 
 action open_copy(file: File) {

@@ -4,6 +4,7 @@ import ../book/character { Character }
 import ../book/mixture { Mixture }
 import ../rules/layout { Band, page_width }
 import ../studio
+import ../studio/shelf
 import ./strips { Figure, PictureStrip, WordsStrip }
 
 // flip.css takes the same time over a turn.
@@ -19,7 +20,7 @@ var turns_made = 0
 // Undo has to be within reach after that, in this room too.
 pub var has_chosen_a_cover = false
 
-fn showing(band: Band) -> Character { @open_at.character(band, studio.book) }
+fn showing(band: Band) -> Character { @open_at.character(band, shelf.book) }
 
 action turn(band: Band, pages: Int) {
   restart if running for band
@@ -32,17 +33,17 @@ action turn(band: Band, pages: Int) {
 }
 
 fn turn_to(band: Band, position: Int) {
-  pages = position - @open_at.position(band, studio.book)
+  pages = position - @open_at.position(band, shelf.book)
   if pages != 0 { turn(band, pages) }
 }
 
 fn shuffle() {
-  next = @open_at.shuffled(studio.book, studio.new_seed())
-  for band in Band.all { turn_to(band, next.position(band, studio.book)) }
+  next = @open_at.shuffled(shelf.book, studio.new_seed())
+  for band in Band.all { turn_to(band, next.position(band, shelf.book)) }
 }
 
 fn unmix() {
-  for band in Band.all { turn_to(band, @open_at.position(:head, studio.book)) }
+  for band in Band.all { turn_to(band, @open_at.position(:head, shelf.book)) }
 }
 
 fn put_on_cover() {
@@ -64,7 +65,7 @@ pub view FlipThrough() {
         <button class="primary" on.click={shuffle()}>
           <Icon name={icons.shuffle}/>"Mix them up"
         </button>
-        <button disabled={@open_at.is_whole(studio.book)} on.click={unmix()}>
+        <button disabled={@open_at.is_whole(shelf.book)} on.click={unmix()}>
           "Match the head"
         </button>
       </div>
@@ -75,24 +76,24 @@ pub view FlipThrough() {
 }
 
 view Caption() {
-  live name = @open_at.name(studio.book)
+  live name = @open_at.name(shelf.book)
 
   <div class="caption" role="status">
     <p class="count">
-      "Creature {@open_at.number(studio.book).with_commas()} of {mixture.count(studio.book).with_commas()}"
+      "Creature {@open_at.number(shelf.book).with_commas()} of {mixture.count(shelf.book).with_commas()}"
     </p>
     <h2>
       for band in Band.all key band {
         <span style.text-decoration-color={showing(band).coat.main}>{@name.syllable(band)}</span>
       }
     </h2>
-    <p class="sentence">{@open_at.sentence(studio.book)}</p>
+    <p class="sentence">{@open_at.sentence(shelf.book)}</p>
   </div>
 }
 
 view CoverButton() {
-  live is_on_cover = @open_at.is_on_cover(studio.book)
-  live is_whole = @open_at.is_whole(studio.book)
+  live is_on_cover = @open_at.is_on_cover(shelf.book)
+  live is_whole = @open_at.is_whole(shelf.book)
 
   <div class="cover-button">
     <button disabled={@is_on_cover or @is_whole} on.click={put_on_cover()}>
@@ -145,11 +146,11 @@ view Paper(band: Band, children: view()) {
 view Choices(band: Band) {
   <div class="choices" role="group" aria-label={band.label}>
     <h3>{band.label}</h3>
-    for position, character in studio.book.characters {
+    for position, character in shelf.book.characters {
       <button
         class="plain"
         aria-label="{character.name.spelled()}’s {band.name}"
-        aria-pressed={position == @open_at.position(band, studio.book)}
+        aria-pressed={position == @open_at.position(band, shelf.book)}
         style.background-color={character.coat.tint}
         on.click={turn_to(band, position)}
       >

@@ -4,6 +4,8 @@ import ../book/character { Character }
 import ../rules/layout { Band }
 import ../rules/names { Name, NameProblem }
 import ../studio
+import ../studio/history
+import ../studio/shelf
 import ./field { TextField }
 
 // What the field holds: a name that can be used, or the reason that it can't.
@@ -15,7 +17,7 @@ data Draft { typed: Text, before: Name }
 
 fn reading_of(draft: Draft, character: Character) -> Reading {
   as_it_was = Character { ..character, name: draft.before }
-  :usable(studio.book.name_for(as_it_was, draft.typed) catch problem { return :refused(problem) })
+  :usable(shelf.book.name_for(as_it_was, draft.typed) catch problem { return :refused(problem) })
 }
 
 // The name is saved as it's typed, since a reload or a print takes the field away with no warning.
@@ -38,7 +40,7 @@ pub view NameField(character: Character) {
     if @name != @outcome { @draft = none }
   }
 
-  fn save(new_name: Name) { studio.rename(character.id, new_name, control: "name") }
+  fn save(new_name: Name) { studio.rename(character.id, new_name, control: :name) }
 
   fn retype(typed: Str) {
     @draft = Draft { typed, before: @before }
@@ -46,13 +48,13 @@ pub view NameField(character: Character) {
   }
 
   fn finish() {
-    studio.end_gesture()
+    history.end_gesture()
     if @reading is :usable(_) { @draft = none }
   }
 
   fn cancel() {
     if @draft.take() is some(draft) { save(draft.before) }
-    studio.end_gesture()
+    history.end_gesture()
   }
 
   <div class="naming">
@@ -70,7 +72,7 @@ pub view NameField(character: Character) {
       on.keydown.enter={finish()}
       on.keydown.escape={cancel()}
     />
-    <button on.click={studio.rename(character.id, studio.book.invent_name(studio.new_seed()))}>
+    <button on.click={studio.rename(character.id, shelf.book.invent_name(studio.new_seed()))}>
       <Icon name={icons.sparkles}/>"Invent"
     </button>
     <small id="name-hint" class="muted">"Hyphens say where the name is cut."</small>

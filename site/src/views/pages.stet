@@ -3,6 +3,7 @@ import ../book/mixture { Mixture, on_cover }
 import ../rules/folding { Page }
 import ../rules/layout { Band, Cut, page_height, page_width }
 import ../studio
+import ../studio/shelf
 import ./strips { Lettering, PictureStrip, WordsStrip, picture_center, words_center }
 
 const to_find = [
@@ -14,10 +15,10 @@ const to_find = [
 pub view BookPage(page: Page) {
   match page {
     :front_cover => <FrontCover/>
-    :words(who) => if studio.book.characters.get(who) is some(character) {
+    :words(who) => if shelf.book.characters.get(who) is some(character) {
       for band in Band.all key band { <WordsStrip character={character} band={band}/> }
     }
-    :picture(who) => if studio.book.characters.get(who) is some(character) {
+    :picture(who) => if shelf.book.characters.get(who) is some(character) {
       for band in Band.all key band { <PictureStrip character={character} band={band}/> }
     }
     :blank_words => <BlankWords/>
@@ -30,19 +31,19 @@ view FrontCover() {
   live scale = 0.64
 
   <rect class="tint cover" width={page_width} height={page_height}/>
-  <Lettering class="title" text={studio.book.title} x={picture_center} y={1250} size={760}/>
+  <Lettering class="title" text={shelf.book.title} x={picture_center} y={1250} size={760}/>
   <g
     class="cover-picture"
     transform="translate({F64(picture_center) * (1.0 - @scale)} 2450) scale({@scale})"
   >
     for band in Band.all key band {
-      <PictureStrip character={on_cover(studio.book).character(band, studio.book)} band={band}/>
+      <PictureStrip character={on_cover(shelf.book).character(band, shelf.book)} band={band}/>
     }
     <rect class="frame" width={page_width} height={page_height}/>
   </g>
   <Lettering
     class="story dedication"
-    text={studio.book.dedication}
+    text={shelf.book.dedication}
     x={picture_center}
     y={9350}
     size={300}
@@ -50,7 +51,7 @@ view FrontCover() {
 }
 
 view BackCover() {
-  live total = mixture.count(studio.book).with_commas()
+  live total = mixture.count(shelf.book).with_commas()
 
   <rect class="tint cover" width={page_width} height={page_height}/>
   <Lettering
@@ -64,7 +65,7 @@ view BackCover() {
   for i, wanted in to_find key i {
     <Lettering
       class="title wanted"
-      text={wanted.name(studio.book).spelled()}
+      text={wanted.name(shelf.book).spelled()}
       x={words_center}
       y={5300 + 1000 * i}
       size={620}

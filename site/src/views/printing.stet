@@ -5,7 +5,8 @@ import storage
 import ../book/book { max_cover_length }
 import ../book/mixture { on_cover }
 import ../rules/folding { Printer }
-import ../studio
+import ../studio/history
+import ../studio/shelf
 import ./field { TextField }
 import ./instructions { Instructions }
 import ./sheets { Sheets }
@@ -27,7 +28,7 @@ table printer_label(choice: Printer) -> Str {
 }
 
 pub view Printing() {
-  live sides = folding.print_order(studio.book.characters.size, @printer)
+  live sides = folding.print_order(shelf.book.characters.size, @printer)
   live sheet_count = @sides.count(side => not side.is_back)
 
   <div class="printing">
@@ -72,12 +73,12 @@ view CoverFields() {
     <TextField
       id="title"
       max_length={max_cover_length}
-      text={studio.book.title}
-      on.type={studio.change(
+      text={shelf.book.title}
+      on.type={history.change(
         it => it.title = value.first_chars(max_cover_length),
-        control: "title",
+        control: :title,
       )}
-      on.change={studio.end_gesture()}
+      on.change={history.end_gesture()}
     />
   </label>
   <label>
@@ -86,22 +87,22 @@ view CoverFields() {
       id="dedication"
       max_length={max_cover_length}
       placeholder="For Rosie, with love from Gran"
-      text={studio.book.dedication}
-      on.type={studio.change(
+      text={shelf.book.dedication}
+      on.type={history.change(
         it => it.dedication = value.first_chars(max_cover_length),
-        control: "dedication",
+        control: :dedication,
       )}
-      on.change={studio.end_gesture()}
+      on.change={history.end_gesture()}
     />
   </label>
 }
 
 view CoverCreature() {
-  live name = on_cover(studio.book).name(studio.book)
+  live name = on_cover(shelf.book).name(shelf.book)
 
   <div class="cover-creature">
     <p role="status">"On the cover " <b>{@name.spelled()}</b></p>
-    <button disabled={studio.book.cover is none} on.click={studio.change(it => it.forget_cover())}>
+    <button disabled={shelf.book.cover is none} on.click={history.change(it => it.forget_cover())}>
       "Usual cover"
     </button>
   </div>

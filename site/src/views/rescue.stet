@@ -2,25 +2,21 @@
 import browser
 import icons { Icon }
 import storage
-import ../studio
+import ../studio/shelf
 
 // The text whose message she has dismissed. That's remembered, so a reload doesn't bring it back.
 live dismissed = storage.slot<Text?>("dismissed", none)
 
 task forget_dismissal {
-  run while studio.unread_text is none and @dismissed.value is not none
+  run while shelf.unread_text is none and @dismissed.value is not none
 
   @dismissed.set(none)
 }
 
 pub view UnreadNotice() {
-  live shown = if studio.is_earlier_version {
-    "an earlier version of it"
-  } else {
-    "the sample book"
-  }
+  live shown = if shelf.is_earlier_version { "an earlier version of it" } else { "the sample book" }
 
-  if studio.unread_text is some(text) and @dismissed.value != text {
+  if shelf.unread_text is some(text) and @dismissed.value != text {
     <div class="unread alert warning" role="alert">
       <p>
         <strong>"Your saved book couldn’t be read, so this is {@shown}."</strong>

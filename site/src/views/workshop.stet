@@ -6,6 +6,8 @@ import ../book/character { Character }
 import ../book/story { max_line_length }
 import ../rules/layout { Band }
 import ../studio
+import ../studio/history
+import ../studio/shelf
 import ./bench { Bench, FittingNotes }
 import ./cast { Cast }
 import ./field { TextField }
@@ -45,7 +47,7 @@ view PartControls(character: Character, band: Band) {
         text={character.story.line(band)}
         owner={studio.sitting}
         on.type={studio.retell(character.id, band, value)}
-        on.change={studio.end_gesture()}
+        on.change={history.end_gesture()}
       />
     </label>
   </section>
@@ -61,7 +63,7 @@ view DialControl(character: Character, dial: Dial) {
       max="10"
       value={character.dials.at(dial)}
       on.input={studio.turn_dial(character.id, dial, value)}
-      on.change={studio.end_gesture()}
+      on.change={history.end_gesture()}
     />
     <small><span>{dial.low}</span><span>{dial.high}</span></small>
   </label>
@@ -117,10 +119,10 @@ view Actions(character: Character) {
     >
       "Reset dials"
     </button>
-    <button class="ghost" disabled={not studio.book.can_remove()} on.click={take_out(event)}>
+    <button class="ghost" disabled={not shelf.book.can_remove()} on.click={take_out(event)}>
       <Icon name={icons.trash_2}/>"Take out of the book"
     </button>
-    if not studio.book.can_remove() {
+    if not shelf.book.can_remove() {
       <small class="muted">"It takes two characters to mix."</small>
     }
   </div>
