@@ -1,7 +1,6 @@
-// Who's on the bench, the fitted pictures, and the changes that she can make.
+// The changes that she can make.
 import widgets/toasts
 import ./art/dials { Dial, Setting }
-import ./art/figure { Part }
 import ./art/species { Species }
 import ./book/book { Book }
 import ./book/character { Character }
@@ -9,45 +8,11 @@ import ./book/mixture { Mixture }
 import ./book/story { max_line_length }
 import ./rules/layout { Band }
 import ./rules/names { Name }
-import ./rules/seams { Widths }
 import ./studio/history { Control }
 import ./studio/shelf
-
-var chosen_id = 0
-
-// The character that's on the workbench.
-pub live chosen: Character = shelf.book.find(@chosen_id) else shelf.book.characters[0]
-
-var times_chosen = 0
-
-// This changes whenever the bench may have gone to somebody else. An id alone wouldn't tell, since
-// a newcomer or a character in a copy can have the same one.
-pub live sitting = "{@times_chosen} {@chosen.id} {@chosen.species.name}"
-
-// Reading the sketches is slow, so it's done once.
-live sketches = Species.all.map(species => species.sketch())
-
-pub live widths = seams.agree(shelf.book.characters.map(character => own_widths(character)))
-
-pub fn own_widths(character: Character) -> Widths {
-  figure.own_widths(@sketches[Int(character.species)], character.dials)
-}
-
-// Every picture on the page comes from here, so they all have the same widths.
-pub fn fitted(character: Character, band: Band) -> Part {
-  claim result.outline.band == band and result.outline.widths == @widths
-
-  sketch = @sketches[Int(character.species)]
-  figure.fit(sketch, character.things(), character.dials, band, @widths)
-}
+import ./studio/workbench
 
 pub fn new_seed() -> u32 { u32(Random.below(1 << 32)) }
-
-pub fn choose(id: Int) {
-  @chosen_id = id
-  @times_chosen += 1
-  history.end_gesture()
-}
 
 pub fn adjust(id: Int, make_change: pure fn(edit Character), control: Control? = none) {
   history.change(it => {
@@ -74,7 +39,7 @@ pub fn rename(id: Int, name: Name, control: Control? = none) {
 pub fn add(species: Species) {
   seed = new_seed()
   history.change(it => it.add(it.newcomer(species, seed)))
-  choose(shelf.book.characters[shelf.book.characters.size - 1].id)
+  workbench.choose(shelf.book.characters[shelf.book.characters.size - 1].id)
 }
 
 pub fn move(id: Int, to: Size) {
@@ -88,7 +53,7 @@ pub fn move(id: Int, to: Size) {
 pub fn remove(id: Int) {
   at = shelf.book.characters.find_where(it => it.id == id) else return
   history.change(it => it.remove(id))
-  choose(shelf.book.characters[min(at, shelf.book.characters.size - 1)].id)
+  workbench.choose(shelf.book.characters[min(at, shelf.book.characters.size - 1)].id)
 }
 
 // Another tab may have taken out one of these characters, and given its id to a newcomer.
@@ -103,7 +68,7 @@ pub fn put_on_cover(showing: Mixture) {
 
 pub fn replace_book(opened: Book) {
   history.change(it => it = copy opened)
-  choose(opened.characters[0].id)
+  workbench.choose(opened.characters[0].id)
 }
 
 pub fn undo_step() {
@@ -116,8 +81,7 @@ pub fn redo_step() {
 
 // The character that this changes goes on the bench, so that the change can be seen.
 fn go_to(version: Book) {
-  choose(
-    version.characters.first_where(it => not shelf.book.characters.has(it))?.id else @chosen.id
-  )
+  changed = version.characters.first_where(it => not shelf.book.characters.has(it))
+  workbench.choose(changed?.id else workbench.chosen.id)
   shelf.restore(version)
 }

@@ -5,7 +5,7 @@ import ../book/fitting_notes
 import ../rules/layout { Band, Cut, Point, page_height, page_width }
 import ../rules/seams { bend_reach }
 import ../rules/shape { Shape }
-import ../studio
+import ../studio/fitting
 import ./picture { Drawing, closed, open }
 
 pub view Bench(character: Character) {
@@ -32,7 +32,7 @@ pub view Bench(character: Character) {
 }
 
 view FittedPart(character: Character, band: Band, shows_fitting: Bool) {
-  live part = studio.fitted(character, band)
+  live part = fitting.fitted(character, band)
 
   if shows_fitting {
     for i, piece in @part.pieces key i {
@@ -61,22 +61,22 @@ view Unbent(side: [Point]) {
 }
 
 view Joins(cut: Cut) {
-  live join = studio.widths.join(cut)
+  live join = fitting.widths.join(cut)
 
   <circle class="join" cx={-@join.x} cy={@join.y} r="85"/>
   <circle class="join" cx={@join.x} cy={@join.y} r="85"/>
-  <text class="measure" x={120 - page_width / 2} y={cut.y - 100}>"{studio.widths.at(cut)} mm"</text>
+  <text class="measure" x={120 - page_width / 2} y={cut.y - 100}>"{fitting.widths.at(cut)} mm"</text>
 }
 
 pub view FittingNotes(character: Character) {
-  live own = studio.own_widths(character)
-  live pieces = Band.all.flat_map(band => studio.fitted(character, band).pieces)
+  live own = fitting.own_widths(character)
+  live pieces = Band.all.flat_map(band => fitting.fitted(character, band).pieces)
 
   <section class="fitting">
     <h3>"To fit the others"</h3>
     <ul>
       for cut in Cut.all key cut {
-        <li>{fitting_notes.about_cut(cut, @own, studio.widths)}</li>
+        <li>{fitting_notes.about_cut(cut, @own, fitting.widths)}</li>
       }
       for note in fitting_notes.about_pieces(@pieces) { <li>{note}</li> }
     </ul>

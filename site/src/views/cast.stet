@@ -8,6 +8,7 @@ import ../book/character { Character }
 import ../rules/layout { Band, page_height }
 import ../studio
 import ../studio/shelf
+import ../studio/workbench
 import ./strips { Figure }
 
 pub view Cast() {
@@ -25,8 +26,8 @@ pub view Cast() {
       view row(character) {
         <button
           class="plain tile"
-          aria-pressed={character.id == studio.chosen.id}
-          on.click={studio.choose(character.id)}
+          aria-pressed={character.id == workbench.chosen.id}
+          on.click={workbench.choose(character.id)}
         >
           <Portrait character={character}/>
           <span>{character.name.spelled()}</span>

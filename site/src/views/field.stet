@@ -1,13 +1,14 @@
 // A text field in which the keyboard's undo and redo are safe.
 import browser
+import ../studio/workbench { Occupant }
 
 // The browser remembers a field's edits, and replays them on whatever text it finds there. It only
 // forgets them with the element. So the field gets a new element whenever the page changes its text
-// or its `owner`.
+// or its `owner`, which is the character that the text belongs to, if there is one.
 pub view TextField(
   id: HtmlName,
   text: Str,
-  owner: Str = "",
+  owner: Occupant? = none,
   max_length: Int? = none,
   on.type: Text,
   ...input,
@@ -15,7 +16,7 @@ pub view TextField(
   var edition = 0
 
   // What the element holds, and for whom.
-  var held: (Text, Text) = (text, owner)
+  var held: (Text, Occupant?) = (text, owner)
 
   task forget_edits {
     run while @held != (text, owner)

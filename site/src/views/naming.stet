@@ -6,6 +6,7 @@ import ../rules/names { Name, NameProblem }
 import ../studio
 import ../studio/history
 import ../studio/shelf
+import ../studio/workbench
 import ./field { TextField }
 
 // What the field holds: a name that can be used, or the reason that it can't.
@@ -66,7 +67,7 @@ pub view NameField(character: Character) {
       aria-describedby="name-hint name-reading"
       aria-invalid={@reading is :refused(_)}
       text={@draft?.typed else @name.hyphenated()}
-      owner={studio.sitting}
+      owner={workbench.occupant}
       on.type={retype(value)}
       on.blur={finish()}
       on.keydown.enter={finish()}

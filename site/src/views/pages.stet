@@ -2,7 +2,7 @@
 import ../book/mixture { Mixture, on_cover }
 import ../rules/folding { Page }
 import ../rules/layout { Band, Cut, page_height, page_width }
-import ../studio
+import ../studio/fitting
 import ../studio/shelf
 import ./strips { Lettering, PictureStrip, WordsStrip, picture_center, words_center }
 
@@ -100,7 +100,7 @@ view BlankPicture() {
     size={260}
   />
   for cut in Cut.all key cut {
-    join = studio.widths.join(cut)
+    join = fitting.widths.join(cut)
     <path class="rule" d="M600,{cut.y} H{page_width}"/>
     for x in [picture_center - join.x, picture_center + join.x] {
       <circle class="join" cx={x} cy={cut.y} r="60"/>

@@ -3,7 +3,7 @@ import ../art/colors { Coat }
 import ../art/lettering
 import ../book/character { Character }
 import ../rules/layout { Band, page_height, page_width }
-import ../studio
+import ../studio/fitting
 import ./picture { Drawing }
 
 // What's on a page sits a little away from the spine, where the staples go.
@@ -12,7 +12,7 @@ pub const words_center = 3200
 pub const words_width = 5400
 
 pub view Figure(character: Character, band: Band) {
-  live part = studio.fitted(character, band)
+  live part = fitting.fitted(character, band)
 
   <Drawing part={@part} coat={character.coat} tone={character.skin()}/>
 }

@@ -8,6 +8,7 @@ import ../rules/layout { Band }
 import ../studio
 import ../studio/history
 import ../studio/shelf
+import ../studio/workbench { Occupant }
 import ./bench { Bench, FittingNotes }
 import ./cast { Cast }
 import ./field { TextField }
@@ -15,7 +16,7 @@ import ./naming { NameField }
 import ./wardrobe { Wardrobe }
 
 pub view Workshop() {
-  live character = studio.chosen
+  live character = workbench.chosen
 
   <Cast/>
   <div class="workshop">
@@ -45,7 +46,7 @@ view PartControls(character: Character, band: Band) {
         aria-label="Words for the {band.name}"
         max_length={max_line_length}
         text={character.story.line(band)}
-        owner={studio.sitting}
+        owner={workbench.occupant}
         on.type={studio.retell(character.id, band, value)}
         on.change={history.end_gesture()}
       />
@@ -85,7 +86,7 @@ view Coats(character: Character) {
 }
 
 // A press of Take out of the book: when it came, and who was on the bench after it.
-data Press { time_stamp: F64, sitting: Text }
+data Press { time_stamp: F64, occupant: Occupant }
 
 // A double-click takes half a second at most, unless her computer is set to allow longer. Time is
 // what counts, since a hand that shakes makes two single clicks of it. A key makes no clicks at
@@ -101,9 +102,9 @@ view Actions(character: Character) {
   // The next character comes onto the bench at once, where a second click would take it out too.
   fn take_out(click: PointerEvent) {
     is_repeat =
-      @last_press is some(last) and last.sitting == studio.sitting and is_double_click(last, click)
+      @last_press is some(last) and last.occupant == workbench.occupant and is_double_click(last, click)
     if not is_repeat { studio.remove(character.id) }
-    @last_press = Press { time_stamp: click.time_stamp, sitting: studio.sitting }
+    @last_press = Press { time_stamp: click.time_stamp, occupant: workbench.occupant }
   }
 
   fn surprise() {
