@@ -3,7 +3,7 @@ import icons { Icon }
 import widgets/dialog
 import widgets/tabs
 import widgets/toasts
-import ./studio
+import ./studio/edits
 import ./studio/history
 import ./views/copying { CopyButtons }
 import ./views/flip { FlipThrough }
@@ -60,10 +60,10 @@ view Page() {
 
 view UndoButtons() {
   <div class="undo">
-    <button class="ghost" disabled={not history.can_undo} on.click={studio.undo_step()}>
+    <button class="ghost" disabled={not history.can_undo} on.click={edits.undo_step()}>
       <Icon name={icons.undo_2}/>"Undo"
     </button>
-    <button class="ghost" disabled={not history.can_redo} on.click={studio.redo_step()}>
+    <button class="ghost" disabled={not history.can_redo} on.click={edits.redo_step()}>
       <Icon name={icons.redo_2}/>"Redo"
     </button>
   </div>

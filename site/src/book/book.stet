@@ -17,6 +17,9 @@ pub const max_cover_length = 40
 
 pub type CoverLine = Text where it.char_count() <= max_cover_length
 
+// What she writes on the front of the book.
+pub type Inscription = title | dedication
+
 pub type Book {
   pub readonly characters: List<Character>,
   pub title: CoverLine = "The Mixed-Up Creature Book",
@@ -63,6 +66,13 @@ pub proof fn cover_has_no_strangers(book: Book, band: Band) {
 pub fn Book.find(self, id: Int) -> read Character? { @characters.first_where(it => it.id == id) }
 pub fn Book.is_full(self) -> Bool { @characters.size == max_characters }
 pub fn Book.can_remove(self) -> Bool { @characters.size > min_characters }
+
+pub fn Book.text_of(self, inscription: Inscription) -> edit CoverLine {
+  match inscription {
+    :title => @title
+    :dedication => @dedication
+  }
+}
 
 // Returns none if these characters wouldn't make a book.
 pub fn Book.of(take characters: List<Character>) -> Book? {

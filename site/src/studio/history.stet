@@ -1,12 +1,12 @@
 // The steps that Undo and Redo go through, and what counts as one.
 import extra/undo
 import ../art/dials { Dial }
-import ../book/book { Book }
+import ../book/book { Book, Inscription }
 import ../rules/layout { Band }
 import ./shelf
 
 // Something that can be dragged or typed in.
-pub type Control = dial(Dial) | words(Band) | name | title | dedication
+pub type Control = dial(Dial) | words(Band) | name | inscription(Inscription)
 
 // One drag or one spell of typing. All that it does is one step, which is recorded at its end,
 // unless it has left the book as it found it.

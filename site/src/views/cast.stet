@@ -6,7 +6,7 @@ import ../art/species { Species }
 import ../book/book { max_characters }
 import ../book/character { Character }
 import ../rules/layout { Band, page_height }
-import ../studio
+import ../studio/edits
 import ../studio/shelf
 import ../studio/workbench
 import ./strips { Figure }
@@ -21,7 +21,7 @@ pub view Cast() {
       name={character => character.name.spelled()}
       label="The characters, in the book’s order"
       flow={:across}
-      on.move={studio.move(value.id, value.to.index)}
+      on.move={edits.move(value.id, value.to.index)}
     >
       view row(character) {
         <button
@@ -60,7 +60,7 @@ view Gallery(on.close) {
           class="plain tile"
           aria-label="Add the {species.name}"
           on.click={
-            studio.add(species)
+            edits.add(species)
             on.close()
           }
         >

@@ -5,7 +5,7 @@ import uploads
 import widgets/dialog
 import widgets/toasts
 import ../book/copies
-import ../studio
+import ../studio/edits
 import ../studio/shelf
 
 // Undo has to be within reach after that, in any room.
@@ -38,7 +38,7 @@ action open_copy(file: File) {
   )
 
   if is_wanted {
-    studio.replace_book(book)
+    edits.replace_book(book)
     @has_opened_a_copy = true
   }
 }

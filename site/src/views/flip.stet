@@ -3,7 +3,8 @@ import icons { Icon }
 import ../book/character { Character }
 import ../book/mixture { Mixture }
 import ../rules/layout { Band, page_width }
-import ../studio
+import ../studio/chance
+import ../studio/edits
 import ../studio/shelf
 import ./strips { Figure, PictureStrip, WordsStrip }
 
@@ -38,7 +39,7 @@ fn turn_to(band: Band, position: Int) {
 }
 
 fn shuffle() {
-  next = @open_at.shuffled(shelf.book, studio.new_seed())
+  next = @open_at.shuffled(shelf.book, chance.new_seed())
   for band in Band.all { turn_to(band, next.position(band, shelf.book)) }
 }
 
@@ -47,7 +48,7 @@ fn unmix() {
 }
 
 fn put_on_cover() {
-  studio.put_on_cover(@open_at)
+  edits.put_on_cover(@open_at)
   @has_chosen_a_cover = true
 }
 

@@ -3,7 +3,7 @@ import icons { Icon }
 import ../book/character { Character }
 import ../rules/layout { Band }
 import ../rules/names { Name, NameProblem }
-import ../studio
+import ../studio/edits
 import ../studio/history
 import ../studio/shelf
 import ../studio/workbench
@@ -41,11 +41,9 @@ pub view NameField(character: Character) {
     if @name != @outcome { @draft = none }
   }
 
-  fn save(new_name: Name) { studio.rename(character.id, new_name, control: :name) }
-
   fn retype(typed: Str) {
     @draft = Draft { typed, before: @before }
-    save(@outcome)
+    edits.rename(character.id, @outcome)
   }
 
   fn finish() {
@@ -54,7 +52,7 @@ pub view NameField(character: Character) {
   }
 
   fn cancel() {
-    if @draft.take() is some(draft) { save(draft.before) }
+    if @draft.take() is some(draft) { edits.rename(character.id, draft.before) }
     history.end_gesture()
   }
 
@@ -73,7 +71,7 @@ pub view NameField(character: Character) {
       on.keydown.enter={finish()}
       on.keydown.escape={cancel()}
     />
-    <button on.click={studio.rename(character.id, shelf.book.invent_name(studio.new_seed()))}>
+    <button on.click={edits.invent_name(character.id)}>
       <Icon name={icons.sparkles}/>"Invent"
     </button>
     <small id="name-hint" class="muted">"Hyphens say where the name is cut."</small>

@@ -2,9 +2,10 @@
 import icons { Icon }
 import json { Json }
 import storage
-import ../book/book { max_cover_length }
+import ../book/book { Inscription, max_cover_length }
 import ../book/mixture { on_cover }
 import ../rules/folding { Printer }
+import ../studio/edits
 import ../studio/history
 import ../studio/shelf
 import ./field { TextField }
@@ -33,7 +34,13 @@ pub view Printing() {
 
   <div class="printing">
     <div class="settings screen-only">
-      <CoverFields/>
+      <InscriptionField inscription={:title} id="title" label="Title"/>
+      <InscriptionField
+        inscription={:dedication}
+        id="dedication"
+        label="Dedication"
+        placeholder="For Rosie, with love from Gran"
+      />
       <CoverCreature/>
       <fieldset>
         <legend>"Your printer prints on"</legend>
@@ -67,31 +74,20 @@ pub view Printing() {
   </div>
 }
 
-view CoverFields() {
+view InscriptionField(
+  inscription: Inscription,
+  id: HtmlName,
+  label: Str,
+  placeholder: Str? = none,
+) {
   <label>
-    "Title"
+    {label}
     <TextField
-      id="title"
+      id={id}
       max_length={max_cover_length}
-      text={shelf.book.title}
-      on.type={history.change(
-        it => it.title = value.first_chars(max_cover_length),
-        control: :title,
-      )}
-      on.change={history.end_gesture()}
-    />
-  </label>
-  <label>
-    "Dedication"
-    <TextField
-      id="dedication"
-      max_length={max_cover_length}
-      placeholder="For Rosie, with love from Gran"
-      text={shelf.book.dedication}
-      on.type={history.change(
-        it => it.dedication = value.first_chars(max_cover_length),
-        control: :dedication,
-      )}
+      placeholder={placeholder}
+      text={shelf.book.text_of(inscription)}
+      on.type={edits.inscribe(inscription, value)}
       on.change={history.end_gesture()}
     />
   </label>
@@ -102,7 +98,7 @@ view CoverCreature() {
 
   <div class="cover-creature">
     <p role="status">"On the cover " <b>{@name.spelled()}</b></p>
-    <button disabled={shelf.book.cover is none} on.click={history.change(it => it.forget_cover())}>
+    <button disabled={shelf.book.cover is none} on.click={edits.forget_cover()}>
       "Usual cover"
     </button>
   </div>

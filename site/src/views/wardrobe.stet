@@ -8,7 +8,7 @@ import ../art/props { Prop }
 import ../art/species { Species }
 import ../book/character { Character }
 import ../rules/shape { Shape }
-import ../studio
+import ../studio/edits
 import ./picture { Thumbnail }
 import ./strips { Figure }
 
@@ -21,7 +21,7 @@ pub view Wardrobe(character: Character) {
       <button
         class="small"
         disabled={character.things() == @own}
-        on.click={studio.adjust(character.id, it => it.dress(it.species.own_things()))}
+        on.click={edits.restore_own_things(character.id)}
       >
         "Own things"
       </button>
@@ -30,7 +30,7 @@ pub view Wardrobe(character: Character) {
       title="Hat"
       names={Hat.all.map(it => it.noun)}
       chosen={Int(character.things().hat)}
-      on.pick={studio.adjust(character.id, it => it.wear(Hat.all[value]))}
+      on.pick={edits.wear(character.id, Hat.all[value])}
     >
       view picture(i) {
         <Thing shapes={Hat.all[i].shapes()} character={character}/>
@@ -41,7 +41,7 @@ pub view Wardrobe(character: Character) {
         title="Skin"
         names={Tone.all.map(it => it.label)}
         chosen={Int(character.skin())}
-        on.pick={studio.adjust(character.id, it => it.set_skin(Tone.all[value]))}
+        on.pick={edits.set_skin(character.id, Tone.all[value])}
       >
         view picture(i) {
           <Face species={character.species} coat={character.coat} tone={Tone.all[i]}/>
@@ -54,7 +54,7 @@ pub view Wardrobe(character: Character) {
           title={capitalized("{hand.name} hand")}
           names={Prop.all.map(it => it.noun)}
           chosen={Int(character.things().held(hand))}
-          on.pick={studio.adjust(character.id, it => it.hold(hand, Prop.all[value]))}
+          on.pick={edits.hold(character.id, hand, Prop.all[value])}
         >
           view picture(i) {
             <Thing shapes={Prop.all[i].shapes()} character={character}/>

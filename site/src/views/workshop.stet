@@ -5,7 +5,7 @@ import ../art/dials { Dial, Dials }
 import ../book/character { Character }
 import ../book/story { max_line_length }
 import ../rules/layout { Band }
-import ../studio
+import ../studio/edits
 import ../studio/history
 import ../studio/shelf
 import ../studio/workbench { Occupant }
@@ -47,7 +47,7 @@ view PartControls(character: Character, band: Band) {
         max_length={max_line_length}
         text={character.story.line(band)}
         owner={workbench.occupant}
-        on.type={studio.retell(character.id, band, value)}
+        on.type={edits.retell(character.id, band, value)}
         on.change={history.end_gesture()}
       />
     </label>
@@ -63,7 +63,7 @@ view DialControl(character: Character, dial: Dial) {
       min="-10"
       max="10"
       value={character.dials.at(dial)}
-      on.input={studio.turn_dial(character.id, dial, value)}
+      on.input={edits.turn_dial(character.id, dial, value)}
       on.change={history.end_gesture()}
     />
     <small><span>{dial.low}</span><span>{dial.high}</span></small>
@@ -79,7 +79,7 @@ view Coats(character: Character) {
         aria-label={coat.label}
         aria-pressed={coat == character.coat}
         style.background-color={coat.main}
-        on.click={studio.adjust(character.id, it => it.coat = coat)}
+        on.click={edits.recolor(character.id, coat)}
       ></button>
     }
   </div>
@@ -103,20 +103,17 @@ view Actions(character: Character) {
   fn take_out(click: PointerEvent) {
     is_repeat =
       @last_press is some(last) and last.occupant == workbench.occupant and is_double_click(last, click)
-    if not is_repeat { studio.remove(character.id) }
+    if not is_repeat { edits.remove(character.id) }
     @last_press = Press { time_stamp: click.time_stamp, occupant: workbench.occupant }
   }
 
-  fn surprise() {
-    seed = studio.new_seed()
-    studio.adjust(character.id, it => it.surprise(seed))
-  }
-
   <div class="row">
-    <button class="primary" on.click={surprise()}><Icon name={icons.dices}/>"Surprise me"</button>
+    <button class="primary" on.click={edits.surprise(character.id)}>
+      <Icon name={icons.dices}/>"Surprise me"
+    </button>
     <button
       disabled={character.dials == Dials {}}
-      on.click={studio.adjust(character.id, it => it.dials = Dials {})}
+      on.click={edits.reset_dials(character.id)}
     >
       "Reset dials"
     </button>

@@ -1,20 +1,24 @@
-// The changes that she can make.
+// Every way that she can change the book. The views only read it, and call these.
 import widgets/toasts
-import ./art/dials { Dial, Setting }
-import ./art/species { Species }
-import ./book/book { Book }
-import ./book/character { Character }
-import ./book/mixture { Mixture }
-import ./book/story { max_line_length }
-import ./rules/layout { Band }
-import ./rules/names { Name }
-import ./studio/history { Control }
-import ./studio/shelf
-import ./studio/workbench
+import ../art/colors { Coat, Tone }
+import ../art/dials { Dial, Dials, Setting }
+import ../art/hats { Hat }
+import ../art/outfit { Hand }
+import ../art/props { Prop }
+import ../art/species { Species }
+import ../book/book { Book, Inscription, max_cover_length }
+import ../book/character { Character }
+import ../book/mixture { Mixture }
+import ../book/story { max_line_length }
+import ../rules/layout { Band }
+import ../rules/names { Name }
+import ./chance
+import ./history { Control }
+import ./shelf
+import ./workbench
 
-pub fn new_seed() -> u32 { u32(Random.below(1 << 32)) }
-
-pub fn adjust(id: Int, make_change: pure fn(edit Character), control: Control? = none) {
+// Changes one character, if it's still in the book.
+fn adjust(id: Int, make_change: pure fn(edit Character), control: Control? = none) {
   history.change(it => {
     var character: Character = copy it.find(id) else return
     make_change(edit character)
@@ -28,16 +32,33 @@ pub fn turn_dial(id: Int, dial: Dial, setting: Setting) {
   adjust(id, it => it.dials.at(dial) = setting, control: :dial(dial))
 }
 
+pub fn reset_dials(id: Int) { adjust(id, it => it.dials = Dials {}) }
+
 pub fn retell(id: Int, band: Band, line: Str) {
   adjust(id, it => it.story.line(band) = line.first_chars(max_line_length), control: :words(band))
 }
 
-pub fn rename(id: Int, name: Name, control: Control? = none) {
-  adjust(id, it => it.name = name, control: control)
+// The name is saved as it's typed.
+pub fn rename(id: Int, name: Name) { adjust(id, it => it.name = name, control: :name) }
+
+pub fn invent_name(id: Int) {
+  name = shelf.book.invent_name(chance.new_seed())
+  adjust(id, it => it.name = name)
+}
+
+pub fn recolor(id: Int, coat: Coat) { adjust(id, it => it.coat = coat) }
+pub fn set_skin(id: Int, tone: Tone) { adjust(id, it => it.set_skin(tone)) }
+pub fn wear(id: Int, hat: Hat) { adjust(id, it => it.wear(hat)) }
+pub fn hold(id: Int, hand: Hand, prop: Prop) { adjust(id, it => it.hold(hand, prop)) }
+pub fn restore_own_things(id: Int) { adjust(id, it => it.dress(it.species.own_things())) }
+
+pub fn surprise(id: Int) {
+  seed = chance.new_seed()
+  adjust(id, it => it.surprise(seed))
 }
 
 pub fn add(species: Species) {
-  seed = new_seed()
+  seed = chance.new_seed()
   history.change(it => it.add(it.newcomer(species, seed)))
   workbench.choose(shelf.book.characters[shelf.book.characters.size - 1].id)
 }
@@ -56,6 +77,13 @@ pub fn remove(id: Int) {
   workbench.choose(shelf.book.characters[min(at, shelf.book.characters.size - 1)].id)
 }
 
+pub fn inscribe(inscription: Inscription, text: Str) {
+  history.change(
+    it => it.text_of(inscription) = text.first_chars(max_cover_length),
+    control: :inscription(inscription),
+  )
+}
+
 // Another tab may have taken out one of these characters, and given its id to a newcomer.
 pub fn put_on_cover(showing: Mixture) {
   shown = copy shelf.book
@@ -65,6 +93,8 @@ pub fn put_on_cover(showing: Mixture) {
     if ids.all(id => it.find(id)?.species == shown.find(id)?.species) { it.choose_cover(cover) }
   })
 }
+
+pub fn forget_cover() { history.change(it => it.forget_cover()) }
 
 pub fn replace_book(opened: Book) {
   history.change(it => it = copy opened)
