@@ -3,6 +3,7 @@
 import assert from "node:assert/strict";
 import { test } from "node:test";
 import { openTab } from "./support/chromium.mjs";
+import { castSize } from "./support/page.mjs";
 
 // The click carries its own time, so a busy machine can't stretch the gap.
 async function clickTakeOut(tab, timestamp, clickCount) {
@@ -29,6 +30,6 @@ for (const [counted, secondCount, left] of [["a double-click", 2, 5], ["single c
     const start = Date.now() / 1000;
     await clickTakeOut(tab, start, 1);
     await clickTakeOut(tab, start + 0.7, secondCount);
-    assert.equal(await tab.run(() => document.querySelectorAll(".cast .tile").length), left);
+    assert.equal(await castSize(tab), left);
   });
 }

@@ -1,26 +1,17 @@
 #!/usr/bin/env node
 // Takes real files from one browser to another, through the disk.
 import assert from "node:assert/strict";
-import { createHash } from "node:crypto";
 import { mkdtemp, readFile, readdir, rm, truncate, writeFile } from "node:fs/promises";
 import { tmpdir } from "node:os";
 import { join } from "node:path";
 import { after, test } from "node:test";
 import { setTimeout as sleep } from "node:timers/promises";
 import { openTab } from "./support/chromium.mjs";
+import { fingerprint, shows, until, withoutClipIds } from "./support/page.mjs";
 
 const [home, away] = [await openTab(), await openTab()];
 const folder = await mkdtemp(join(tmpdir(), "creature-copies-"));
 after(() => Promise.all([home.close(), away.close(), rm(folder, { recursive: true })]));
-
-async function until(isDone) {
-  for (let tries = 0; !await isDone(); tries++) {
-    assert.ok(tries < 300, `${isDone} never came true`);
-    await sleep(100);
-  }
-}
-
-const shows = (tab, text) => tab.run((text) => document.body.innerText.includes(text), text);
 
 async function download(tab, label) {
   const downloadPath = await mkdtemp(join(folder, "download-"));
@@ -43,11 +34,9 @@ async function openCopy(tab, path) {
   await tab.click("Replace my book");
 }
 
-// The markup, but for the ids of clipping paths, which are made up on each visit.
 async function sheets(tab) {
   await tab.click("Print and fold");
-  const markup = await tab.run(() => document.querySelector(".sheets").outerHTML);
-  return markup.replaceAll(/ id="[^"]*"|url\(#[^)]*\)/g, "");
+  return withoutClipIds(await tab.run(() => document.querySelector(".sheets").outerHTML));
 }
 
 const kinds = "skeleton diver hen robot frog witch tiger octopus dragon ballerina pirate bee";
@@ -88,12 +77,9 @@ test("that copy is refused, and changes nothing, if it names a hat that doesn't 
   assert.equal(await sheets(away), await sheets(home));
 });
 
-// Every shape, color and word on the sheets, from the back to the front.
-async function fingerprint(tab) {
+async function printed(tab) {
   await tab.click("Print and fold");
-  const drawn = await tab.run(() => [...document.querySelectorAll(".sheet :is(path, text)")]
-    .map((it) => [it.getAttribute("d"), it.getAttribute("fill"), it.textContent]));
-  return createHash("sha256").update(JSON.stringify(drawn)).digest("hex").slice(0, 16);
+  return fingerprint(tab, ".sheet :is(path, text)", { withWords: true });
 }
 
 // These come from the last release that had no dressing up, so don't bring them up to date.
@@ -118,7 +104,7 @@ for (const [where, setting, expected] of undressed) {
     await writeFile(join(folder, "older.json"), JSON.stringify({ ...book, older_names: [] }));
     await away.load();
     await openCopy(away, join(folder, "older.json"));
-    assert.equal(await fingerprint(away), expected);
+    assert.equal(await printed(away), expected);
 
     await away.click("Undo");
     await sleep(1000);
@@ -128,7 +114,7 @@ for (const [where, setting, expected] of undressed) {
     }, JSON.stringify(book));
 
     await away.load();
-    assert.equal(await fingerprint(away), expected);
+    assert.equal(await printed(away), expected);
     assert.ok(!await shows(away, "Save the unread text"));
   });
 }

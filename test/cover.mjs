@@ -4,27 +4,28 @@
 import assert from "node:assert/strict";
 import { after, test } from "node:test";
 import { openTab } from "./support/chromium.mjs";
+import { printers, withoutClipIds } from "./support/page.mjs";
 
 const tab = await openTab();
 after(() => tab.close());
 
-const printers = [
-  "One side only",
-  "Both sides, flipped on the short edge",
-  "Both sides, flipped on the long edge",
-];
+async function readSheets() {
+  const { cover, cluckliglug, rest } = await tab.run(() => {
+    const sheets = document.querySelector(".sheets").cloneNode(true);
+    const onCover = [...sheets.querySelectorAll(".cover-picture > .picture-strip")];
+    for (const strip of onCover) strip.remove();
+    const inside = (kind, band) => sheets.querySelectorAll(`[data-species=${kind}]`)[band];
+    return {
+      cover: onCover.map((it) => it.outerHTML),
+      cluckliglug: ["hen", "skeleton", "diver"].map(inside).map((it) => it.outerHTML),
+      rest: sheets.outerHTML,
+    };
+  });
 
-// It runs in the page. The ids of clipping paths are left out, since they're made up each time.
-function readSheets() {
-  const markup = (it) => it.outerHTML.replaceAll(/ id="[^"]*"|url\(#[^)]*\)/g, "");
-  const sheets = document.querySelector(".sheets").cloneNode(true);
-  const onCover = [...sheets.querySelectorAll(".cover-picture > .picture-strip")];
-  for (const strip of onCover) strip.remove();
-  const inside = (kind, band) => sheets.querySelectorAll(`[data-species=${kind}]`)[band];
   return {
-    cover: onCover.map(markup),
-    cluckliglug: ["hen", "skeleton", "diver"].map(inside).map(markup),
-    rest: markup(sheets),
+    cover: cover.map(withoutClipIds),
+    cluckliglug: cluckliglug.map(withoutClipIds),
+    rest: withoutClipIds(rest),
   };
 }
 
@@ -36,7 +37,7 @@ async function everyPrinting() {
     await tab.click("Outlines only, for coloring in");
     for (const printer of printers) {
       await tab.click(printer);
-      printings.push(await tab.run(readSheets));
+      printings.push(await readSheets());
     }
   }
 

@@ -4,19 +4,15 @@ import assert from "node:assert/strict";
 import { after, test } from "node:test";
 import { setTimeout as sleep } from "node:timers/promises";
 import { openTab } from "./support/chromium.mjs";
+import { addCharacters, castSize, until } from "./support/page.mjs";
 
 let tab = await openTab();
 after(() => tab.close());
 
-const castSize = () => tab.run(() => document.querySelectorAll(".cast .tile").length);
-
 test("characters that were added just before a crash are still there", async () => {
   await tab.load();
   await tab.click("Make characters");
-  for (const kind of ["robot", "tiger", "dragon"]) {
-    await tab.click("Add a character");
-    await tab.click(`Add the ${kind}`);
-  }
+  await addCharacters(tab, ["robot", "tiger", "dragon"]);
 
   // Chromium keeps ordinary saves in memory for five seconds at the least.
   await sleep(3000);
@@ -25,6 +21,6 @@ test("characters that were added just before a crash are still there", async () 
   await tab.click("Make characters");
 
   // They come back a moment after the page opens.
-  for (let tries = 0; tries < 100 && await castSize() < 9; tries++) await sleep(100);
-  assert.equal(await castSize(), 9);
+  await until(async () => await castSize(tab) >= 9);
+  assert.equal(await castSize(tab), 9);
 });

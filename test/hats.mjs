@@ -1,49 +1,33 @@
 #!/usr/bin/env node
 // Counts how many of a hat's pixels show past the frog's eyes, on the screen and on the sheets.
 import assert from "node:assert/strict";
-import { createHash } from "node:crypto";
 import { after, test } from "node:test";
 import { openTab } from "./support/chromium.mjs";
-import { readPng } from "./support/png.mjs";
+import { a4, fingerprint, turnDials } from "./support/page.mjs";
 
 const tab = await openTab();
 after(() => tab.close());
 
-await tab.send("Emulation.setDeviceMetricsOverride", {
-  width: 1123, height: 794, deviceScaleFactor: 1, mobile: false,
-});
+await tab.resize(a4);
 await tab.load();
-for (const label of ["Make characters", "Ribbiton"]) await tab.click(label);
+await tab.click("Make characters", "Ribbiton");
 
 const onBench = ".bench > svg > :nth-child(1 of .drawing)";
 const onSheet = "[aria-label='Sheet 5'] .picture-strip:nth-child(1) .drawing";
 
-async function turnDials(settings) {
-  for (const [label, setting] of Object.entries(settings)) {
-    await tab.run((label, setting) => {
-      const dial = document.querySelector(`input[aria-label=${label}]`);
-      dial.value = setting;
-      for (const type of ["input", "change"]) dial.dispatchEvent(new Event(type, { bubbles: true }));
-    }, label, setting);
-  }
-}
-
 // The pixels of the head that are black, once `black` is, the rest is white and `hidden` has gone.
 async function countPixels(head, black, hidden = ".nothing") {
-  const clip = await tab.run((head, styles) => {
+  const clip = await tab.run((head) => {
     const { x, y, width, height } = document.querySelector(head).getBoundingClientRect();
-    document.adoptedStyleSheets = [new CSSStyleSheet()];
-    document.adoptedStyleSheets[0].replaceSync(styles);
     return { x: x + scrollX - 4, y: y + scrollY - 4, width: width + 8, height: height + 8, scale: 4 };
-  }, head, `
+  }, head);
+
+  const photo = await tab.photograph(clip, `
     svg * { visibility: hidden }
     ${head} * { visibility: visible; fill: white !important; stroke: white !important }
     ${head} ${black} { fill: black !important; stroke: black !important }
     ${head} ${hidden} { display: none }`);
 
-  const { data } = await tab.send("Page.captureScreenshot", { clip, captureBeyondViewport: true });
-  await tab.run(() => { document.adoptedStyleSheets = []; });
-  const photo = readPng(Buffer.from(data, "base64"));
   let count = 0;
   for (let i = 0; i < photo.width * photo.height; i++) count += photo.most(i) < 128;
   return count;
@@ -66,24 +50,21 @@ const borrowed = ["Top hat", "Witch’s hat", "Party hat", "Sailor’s cap", "Ti
 
 for (const [hat, dials] of [["Tiara", goggling], ...borrowed.map((hat) => [hat, tiny])]) {
   test(`${hat}, with Head at ${dials.Head}: half of it shows, and so do both pupils`, async () => {
-    for (const label of ["Make characters", "Hat", hat]) await tab.click(label);
-    await turnDials(dials);
+    await tab.click("Make characters", "Hat", hat);
+    await turnDials(tab, dials);
     await checkHat(onBench);
     await tab.click("Print and fold");
-    await tab.send("Emulation.setEmulatedMedia", { media: "print" });
-    await checkHat(onSheet).finally(() => tab.send("Emulation.setEmulatedMedia", { media: "" }));
+    await tab.setPrinting(true);
+    await checkHat(onSheet).finally(() => tab.setPrinting(false));
   });
 }
 
 // These come from the last release in which no hat was lifted, so don't bring them up to date.
 for (const [dials, expected] of [[goggling, "4eef75d188435bbe"], [tiny, "d76eb9b08e2da182"]]) {
   test(`Own things, with Head at ${dials.Head}: he's drawn as he always was`, async () => {
-    for (const label of ["Make characters", "Hat", "Tiara"]) await tab.click(label);
-    await turnDials(dials);
+    await tab.click("Make characters", "Hat", "Tiara");
+    await turnDials(tab, dials);
     await tab.click("Own things");
-    const drawn = await tab.run(() => [...document.querySelectorAll(".bench .drawing path")]
-      .map((it) => [it.getAttribute("d"), it.getAttribute("fill")]));
-    const hash = createHash("sha256").update(JSON.stringify(drawn)).digest("hex");
-    assert.equal(hash.slice(0, 16), expected);
+    assert.equal(await fingerprint(tab, ".bench .drawing path"), expected);
   });
 }

@@ -4,34 +4,24 @@
 import assert from "node:assert/strict";
 import { after, test } from "node:test";
 import { openTab } from "./support/chromium.mjs";
-import { readPng } from "./support/png.mjs";
+import { a4, addCharacters, turnDials } from "./support/page.mjs";
 
 // The window is a sheet of A4.
-const width = 1123, height = 794, perMillimeter = 96 / 25.4;
+const { width, height } = a4, perMillimeter = 96 / 25.4;
 
 const tab = await openTab();
 after(() => tab.close());
 
 // A book of all twelve kinds, with each dial at one end or the other.
-await tab.send("Emulation.setDeviceMetricsOverride", {
-  width, height, deviceScaleFactor: 1, mobile: false,
-});
+await tab.resize(a4);
 await tab.load();
 await tab.click("Make characters");
-for (const kind of ["robot", "tiger", "dragon", "ballerina", "pirate", "bee"]) {
-  await tab.click("Add a character");
-  await tab.click(`Add the ${kind}`);
-}
+await addCharacters(tab, ["robot", "tiger", "dragon", "ballerina", "pirate", "bee"]);
 
+const dials = ["Head", "Eyes", "Headgear", "Belly", "Arms", "Props", "Hips", "Kick", "Feet"];
 for (let who = 0; who < 12; who++) {
   await tab.run((who) => document.querySelectorAll(".cast .tile")[who].click(), who);
-  for (let i = 0; i < 9; i++) {
-    await tab.run((i, setting) => {
-      const dial = document.querySelectorAll(".dial input")[i];
-      dial.value = setting;
-      for (const type of ["input", "change"]) dial.dispatchEvent(new Event(type, { bubbles: true }));
-    }, i, (who + i) % 4 ? 10 : -10);
-  }
+  await turnDials(tab, Object.fromEntries(dials.map((dial, i) => [dial, (who + i) % 4 ? 10 : -10])));
 }
 
 const [neck, waist] = await tab.run(() => {
@@ -39,26 +29,14 @@ const [neck, waist] = await tab.run(() => {
 });
 
 await tab.click("Print and fold");
-await tab.send("Emulation.setEmulatedMedia", { media: "print" });
+await tab.setPrinting(true);
 
 // The first sheet has the cover, the last has the spare page, and the rest each have a picture.
 const sheets = Array.from({ length: 14 }, (_, i) => i), pictures = sheets.slice(1, 13);
 
-// One tall picture of all the sheets, with some styles added while it's taken.
-async function photograph(styles = "") {
-  await tab.run((styles) => {
-    document.adoptedStyleSheets = [new CSSStyleSheet()];
-    document.adoptedStyleSheets[0].replaceSync(styles);
-  }, styles);
-
-  const { data } = await tab.send("Page.captureScreenshot", {
-    clip: { x: 0, y: 0, width, height: height * sheets.length, scale: 1 },
-    captureBeyondViewport: true,
-    optimizeForSpeed: true,
-  });
-
-  await tab.run(() => { document.adoptedStyleSheets = []; });
-  return readPng(Buffer.from(data, "base64"));
+// One tall picture of all the sheets.
+function photograph(styles = "") {
+  return tab.photograph({ x: 0, y: 0, width, height: height * sheets.length, scale: 1 }, styles);
 }
 
 const hiding = (selector) => `${selector} { display: none !important }`;
@@ -182,10 +160,10 @@ test("so do they once the diver is dressed up, which changes nobody else's pictu
   ]));
 
   const before = await strips();
-  for (const label of [
+  await tab.click(
     "Make characters", "Bubbleglug", "Hat", "Pirate’s hat", "Skin", "Very dark",
     "Left hand", "Broom", "Right hand", "Sword", "Print and fold",
-  ]) await tab.click(label);
+  );
 
   // These are his head on the cover, and the head and middle on his own page.
   const changed = (await strips()).filter(([, drawn], i) => drawn !== before[i][1]);

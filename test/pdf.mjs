@@ -4,6 +4,7 @@
 import assert from "node:assert/strict";
 import { after, afterEach, test } from "node:test";
 import { openTab } from "./support/chromium.mjs";
+import { printers } from "./support/page.mjs";
 
 const tab = await openTab();
 after(() => tab.close());
@@ -34,11 +35,7 @@ async function expectPages(count) {
 test("each side is one page in landscape, with any printer", async () => {
   await tab.load();
   await tab.click("Print and fold");
-  for (const printer of [
-    "One side only",
-    "Both sides, flipped on the short edge",
-    "Both sides, flipped on the long edge",
-  ]) {
+  for (const printer of printers) {
     await tab.click(printer);
     await expectPages(8);
   }

@@ -5,6 +5,7 @@ import { mkdtemp, readFile, rm } from "node:fs/promises";
 import { createServer } from "node:http";
 import { tmpdir } from "node:os";
 import { extname, join } from "node:path";
+import { readPng } from "./png.mjs";
 
 const types = { ".html": "text/html", ".css": "text/css", ".js": "text/javascript" };
 
@@ -97,14 +98,38 @@ async function openIn(profile, server) {
         await nextFrame();
       }
     },
-    async click(label) {
-      await run((label) => {
-        [...document.querySelectorAll("button, label, [role=tab]")]
-          .find((it) => (it.ariaLabel ?? it.textContent.trim()) === label)
-          .click();
-      }, label);
+    async click(...labels) {
+      for (const label of labels) {
+        await run((label) => {
+          [...document.querySelectorAll("button, label, [role=tab]")]
+            .find((it) => (it.ariaLabel ?? it.textContent.trim()) === label)
+            .click();
+        }, label);
 
-      await nextFrame();
+        await nextFrame();
+      }
+    },
+    async resize({ width, height }) {
+      await send("Emulation.setDeviceMetricsOverride", {
+        width, height, deviceScaleFactor: 1, mobile: false,
+      });
+    },
+    async setPrinting(isPrinting) {
+      await send("Emulation.setEmulatedMedia", { media: isPrinting ? "print" : "" });
+    },
+    // The pixels of one area of the page, with some styles added while the picture is taken.
+    async photograph(clip, styles) {
+      await run((styles) => {
+        document.adoptedStyleSheets = [new CSSStyleSheet()];
+        document.adoptedStyleSheets[0].replaceSync(styles);
+      }, styles);
+
+      const { data } = await send("Page.captureScreenshot", {
+        clip, captureBeyondViewport: true, optimizeForSpeed: true,
+      });
+
+      await run(() => { document.adoptedStyleSheets = []; });
+      return readPng(Buffer.from(data, "base64"));
     },
     // Kills the browser, and gives a tab in the one that's started next.
     async crash() {
