@@ -2,7 +2,7 @@
 // Clicks as a computer that allows slow double-clicks does. A page test can't say how clicks count.
 import assert from "node:assert/strict";
 import { test } from "node:test";
-import { openTab } from "./support/chromium.mjs";
+import { openPageFor } from "./support/chromium.mjs";
 import { castSize } from "./support/page.mjs";
 
 // The click carries its own time, so a busy machine can't stretch the gap.
@@ -23,9 +23,7 @@ async function clickTakeOut(tab, timestamp, clickCount) {
 
 for (const [counted, secondCount, left] of [["a double-click", 2, 5], ["single clicks", 1, 4]]) {
   test(`two clicks 0.7 seconds apart that count as ${counted} leave ${left}`, async (t) => {
-    const tab = await openTab();
-    t.after(() => tab.close());
-    await tab.load();
+    const tab = await openPageFor(t);
     await tab.click("Make characters");
     const start = Date.now() / 1000;
     await clickTakeOut(tab, start, 1);

@@ -67,6 +67,14 @@ export async function openTab() {
   return openIn(profile, await serve(process.env.SITE));
 }
 
+// Opens the page in a browser that's this test's alone, and closes it when the test ends.
+export async function openPageFor(test) {
+  const tab = await openTab();
+  test.after(() => tab.close());
+  await tab.load();
+  return tab;
+}
+
 async function openIn(profile, server) {
   const browser = launch(profile), ask = connect(browser);
   const { targetId } = await ask("Target.createTarget", { url: "about:blank" });
