@@ -59,7 +59,8 @@ for (const [hat, dials] of [["Tiara", goggling], ...borrowed.map((hat) => [hat, 
   });
 }
 
-// These come from the last release in which no hat was lifted, so don't bring them up to date.
+// These come from commit f110cdd, the last release in which no hat was lifted, so don't bring them
+// up to date.
 for (const [dials, expected] of [[goggling, "4eef75d188435bbe"], [tiny, "d76eb9b08e2da182"]]) {
   test(`Own things, with Head at ${dials.Head}: he's drawn as he always was`, async () => {
     await tab.click("Make characters", "Hat", "Tiara");

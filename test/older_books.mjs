@@ -11,7 +11,8 @@ async function printed(tab) {
   return fingerprint(tab, ".sheet :is(path, text)", { withWords: true });
 }
 
-// These come from the last release that had no dressing up, so don't bring them up to date.
+// These come from commit 5441b78, the last release that had no dressing up, so don't bring them up
+// to date.
 const undressed = [
   ["in the middle", () => 0, "ef237d6c7d7c5071"],
   ["at their ends", (id, i) => (id + i) % 2 ? 10 : -10, "eefd0d79cc51ede4"],

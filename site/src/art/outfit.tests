@@ -262,7 +262,8 @@ test "half of a borrowed hat shows at any settings, if there's room, and it's st
   }
 }
 
-// The number comes from the last release in which no hat was lifted, so don't bring it up to date.
+// The number comes from commit f110cdd, the last release in which no hat was lifted, so don't bring
+// it up to date.
 test "every head is drawn as it was, but for a borrowed hat on the frog" {
   set_time_limit(120s)
   var checksum: u64 = 0

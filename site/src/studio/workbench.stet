@@ -14,8 +14,11 @@ var times_chosen = 0
 pub live chosen: Character = shelf.book.find(@chosen_id) else shelf.book.characters[0]
 
 // This changes whenever the bench may have gone to somebody else.
-pub live occupant =
-  Occupant { id: @chosen.id, species: @chosen.species, times_chosen: @times_chosen }
+pub live occupant = Occupant {
+  id: @chosen.id,
+  species: @chosen.species,
+  times_chosen: @times_chosen,
+}
 
 pub fn choose(id: Int) {
   @chosen_id = id

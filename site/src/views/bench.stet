@@ -65,7 +65,9 @@ view Joins(cut: Cut) {
 
   <circle class="join" cx={-@join.x} cy={@join.y} r="85"/>
   <circle class="join" cx={@join.x} cy={@join.y} r="85"/>
-  <text class="measure" x={120 - page_width / 2} y={cut.y - 100}>"{fitting.widths.at(cut)} mm"</text>
+  <text class="measure" x={120 - page_width / 2} y={cut.y - 100}>
+    "{fitting.widths.at(cut)} mm"
+  </text>
 }
 
 pub view FittingNotes(character: Character) {

@@ -101,8 +101,9 @@ view Actions(character: Character) {
 
   // The next character comes onto the bench at once, where a second click would take it out too.
   fn take_out(click: PointerEvent) {
-    is_repeat =
-      @last_press is some(last) and last.occupant == workbench.occupant and is_double_click(last, click)
+    is_repeat = @last_press is some(last)
+      and last.occupant == workbench.occupant
+      and is_double_click(last, click)
     if not is_repeat { edits.remove(character.id) }
     @last_press = Press { time_stamp: click.time_stamp, occupant: workbench.occupant }
   }
@@ -111,10 +112,7 @@ view Actions(character: Character) {
     <button class="primary" on.click={edits.surprise(character.id)}>
       <Icon name={icons.dices}/>"Surprise me"
     </button>
-    <button
-      disabled={character.dials == Dials {}}
-      on.click={edits.reset_dials(character.id)}
-    >
+    <button disabled={character.dials == Dials {}} on.click={edits.reset_dials(character.id)}>
       "Reset dials"
     </button>
     <button class="ghost" disabled={not shelf.book.can_remove()} on.click={take_out(event)}>
