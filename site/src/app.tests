@@ -1,3 +1,4 @@
+// The page as a whole: on a phone, with the longest words, and under random presses.
 import test_tabs { css, open_tab, wait }
 import ./helpers { open_workshop }
 

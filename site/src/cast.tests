@@ -1,3 +1,4 @@
+// Picking, adding, moving and taking out characters.
 import test_tabs { BrowserTab, css, role, wait }
 import ./book/book { Book }
 import ./helpers { add, cast, on_bench, open_workshop, pictured, saved_book }

@@ -1,3 +1,4 @@
+// Save a copy and Open a copy.
 import json
 import test_tabs { BoundingBox, BrowserTab, TestFile, css, open_tab, role, wait }
 import ./book/book { Book }

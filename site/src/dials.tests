@@ -1,3 +1,4 @@
+// The dials and the colors, and what the bench says about fitting.
 import test_tabs { BrowserTab, css }
 import ./helpers { open_workshop, points_of }
 

@@ -1,3 +1,4 @@
+// Picking hats, props and skin tones, and the words that follow the props.
 import test_tabs { BrowserTab, css, open_blank_tab, role, wait }
 import ./art/props { Prop }
 import ./book/story { line_for }

@@ -1,3 +1,4 @@
+// Turning and mixing the strips in Flip through.
 import test_tabs { BrowserTab, css, open_tab, wait }
 import ./book/book { Book }
 import ./helpers { open_with, open_workshop, pictured, points_of }

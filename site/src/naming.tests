@@ -1,3 +1,4 @@
+// Typing and inventing a character's name.
 import test_tabs { BrowserTab, css, wait }
 import ./helpers { add, cast, open_workshop }
 
@@ -181,12 +182,4 @@ test "an invented name replaces a mistake that was left in the field" {
   name = syllables(tab).join("")
   expect syllables(tab).size == 3 and name != "Skelibop"
   expect tab.value("Name") == syllables(tab).join("-") and cast(tab)[0] == name
-}
-
-test "new words go on their own strip" {
-  tab = open_workshop()
-  tab.type("Words for the middle", "tickles Grandpa")
-  tab.click("Flip through")
-  expect tab.texts(css(".strip-middle .story")) == ["tickles Grandpa"]
-  expect tab.is_visible("This terribly fussy hen tickles Grandpa and flip-flops down the stairs.")
 }

@@ -1,3 +1,4 @@
+// What Print and fold shows. bound_book.tests goes on to fold the sheets.
 import test_tabs { BrowserTab, css, open_tab }
 import ./helpers { add, open_workshop, points_of, take_out }
 

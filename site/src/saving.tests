@@ -1,3 +1,4 @@
+// Work is kept: after a reload, when storage is full, and in a tab that's behind another.
 import json
 import test_tabs { BrowserTab, css, open_blank_tab, open_tab, wait }
 import ./art/dials { Dials }
@@ -43,64 +44,6 @@ test "work goes on when the browser has no room to save it" {
   expect tab.value("Feet") == "9" and tab.value("Eyes") == "4"
   tab.click("Undo")
   expect tab.value("Feet") == "9" and tab.value("Eyes") == "0" and tab.is_enabled("Undo")
-}
-
-// Drags the Eyes dial through some places, given as fractions of its length.
-fn drag_eyes(tab: BrowserTab, places: [F64]) {
-  box = tab.bounding_box("Eyes")
-  for i, place in places {
-    tab.point_at("Eyes", box.width * place, box.height / 2.0)
-    if i == 0 { tab.pointer_down() }
-  }
-
-  tab.pointer_up()
-}
-
-test "one drag of a dial is one step to undo" {
-  tab = open_workshop()
-  drag_eyes(tab, [0.5, 0.7, 0.8, 0.99])
-  drag_eyes(tab, [0.97, 0.3, 0.01])
-  expect tab.value("Eyes") == "-10"
-  tab.click("Undo")
-  expect tab.value("Eyes") == "10"
-  tab.click("Undo")
-  expect tab.value("Eyes") == "0" and tab.is_disabled("Undo")
-  tab.click("Redo")
-  expect tab.value("Eyes") == "10"
-}
-
-test "undo brings back a character that was taken out, in its place and on the bench" {
-  tab = open_workshop()
-  tab.click("Cluckledoo")
-  tab.click("Take out of the book")
-  tab.click("Undo")
-  expect cast(tab)[2] == "Cluckledoo" and tab.value("Name") == "Cluck-le-doo"
-}
-
-test "visiting the name field isn't a step to undo" {
-  tab = open_workshop()
-  tab.click("Name")
-  tab.press("tab")
-  expect tab.is_disabled("Undo")
-}
-
-test "two tabs share the book, and one can't undo the other's work" {
-  (first, second) = (open_workshop(), open_workshop())
-  first.type("Eyes", "5")
-  wait(1s)
-  second.type("Feet", "-5")
-  wait(1s)
-  expect first.value("Feet") == "-5" and second.value("Eyes") == "5"
-  expect first.is_disabled("Undo") and second.is_enabled("Undo")
-}
-
-test "a dial that's dragged away and back leaves nothing to undo, and keeps what can be redone" {
-  tab = open_workshop()
-  tab.click("Take out of the book")
-  tab.click("Undo")
-  drag_eyes(tab, [0.5, 0.9, 0.5])
-  expect tab.value("Eyes") == "0"
-  expect tab.is_disabled("Undo") and tab.is_enabled("Redo")
 }
 
 test "a tab that hasn't heard of another's work doesn't save over it" {

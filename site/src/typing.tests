@@ -1,6 +1,7 @@
-// The keyboard's undo and redo, which the browser carries out in the fields.
+// Typing in the fields: where the words go, and the keyboard's undo and redo, which the browser
+// carries out.
 import json
-import test_tabs { BrowserTab, role, wait }
+import test_tabs { BrowserTab, css, role, wait }
 import ./book/book { Book }
 import ./book/character { Character }
 import ./book/copies
@@ -26,6 +27,14 @@ fn retype(tab: BrowserTab, field: Str, text: Str) {
 // The field and the saved book both have these head words for a character.
 fn expect_words(tab: BrowserTab, who: Int, line: Str) {
   expect tab.value(head_words) == line and saved_book(tab).characters[who].story.head == line
+}
+
+test "new words go on their own strip" {
+  tab = open_workshop()
+  tab.type("Words for the middle", "tickles Grandpa")
+  tab.click("Flip through")
+  expect tab.texts(css(".strip-middle .story")) == ["tickles Grandpa"]
+  expect tab.is_visible("This terribly fussy hen tickles Grandpa and flip-flops down the stairs.")
 }
 
 test "Ctrl+Z and Ctrl+Y don't give the skeleton's words to the next character that she picks" {
