@@ -12,7 +12,8 @@ with test_tabs
 
 const refusal = "“chosen.json” isn’t a whole copy of a book, so it wasn’t opened."
 
-fn book_in(tab: BrowserTab) -> Book { json.decode<Book>(save_copy(tab).body) }
+// Presses Save a copy, and reads the book from that file.
+fn download_book(tab: BrowserTab) -> Book { json.decode<Book>(save_copy(tab).body) }
 
 // All the lettering on the sheets, and where every part is.
 fn sheets(tab: BrowserTab) -> (List<Text>, List<BoundingBox>) {
@@ -35,7 +36,7 @@ test "a copy gives the same book and sheets in another browser, as one step that
   away = open_tab("/", browser: "another")
   open_copy(away, file.body)
   away.click("Undo")
-  expect book_in(away) == Book.sample() and away.is_disabled("Undo")
+  expect download_book(away) == Book.sample() and away.is_disabled("Undo")
   away.click("Redo")
   away.reload()
   away.click("Make characters")
@@ -69,7 +70,7 @@ test "a chosen cover outlasts a reload and goes into a copy, which is refused wi
   away = open_tab("/", browser: "another")
   choose_file(away, file.text().replace("{json.encode(Book.sample().characters[4])},", ""))
   expect away.is_visible(refusal) and not away.is_visible("Replace my book")
-  expect book_in(away) == Book.sample()
+  expect download_book(away) == Book.sample()
   open_copy(away, file.body)
   expect front_cover(away) == ribxapod and sheets(away) == sheets(home)
 }
@@ -113,7 +114,7 @@ test "a file that's refused or turned down changes nothing, and Redo still works
   choose_file(tab, good)
   expect tab.is_visible("Replace my book")
   tab.press("escape")
-  expect book_in(tab) == Book.sample() and tab.is_disabled("Undo")
+  expect download_book(tab) == Book.sample() and tab.is_disabled("Undo")
   tab.click("Redo")
   expect cast(tab) == ["Skelibop", "Bubbleglug", "Ribbiton", "Hexabel", "Squishypod"]
 }
@@ -139,7 +140,7 @@ test "the question says that Undo can bring her book back straight afterwards, a
   tab.click("Keep my book")
   expect save_copy(tab).text() == file.text().replace(Book.sample().title, "Mine")
   open_copy(tab, file.body)
-  expect book_in(tab) == Book.sample()
+  expect download_book(tab) == Book.sample()
   tab.click("Undo")
   expect tab.value("Title") == "Mine"
 }
@@ -180,7 +181,7 @@ test "wherever Undo stops short of her book, she was warned, and told to save a 
 
   wait(1s)
   while tab.is_enabled("Undo") { tab.click("Undo") }
-  expect (book_in(tab).title == "Mine") == is_in_reach
+  expect (download_book(tab).title == "Mine") == is_in_reach
   expect is_in_reach or (question.contains("not always later") and question.contains("save a copy"))
 }
 
@@ -191,7 +192,7 @@ test "Undo brings back what another tab did while she was being asked" {
   wait(1s)
   first.click("Replace my book")
   wait(1s)
-  expect book_in(second) == odd_book(2) and second.is_disabled("Undo")
+  expect download_book(second) == odd_book(2) and second.is_disabled("Undo")
   first.click("Undo")
   expect cast(first)[0] == "Barnaby"
 }
@@ -202,7 +203,7 @@ test "a name that was refused doesn't stay in the field once the copy leaves it 
   tab = open_workshop()
   tab.type("Name", "Bubbleglug")
   open_copy(tab, copies.write(book))
-  expect tab.value("Name") == "Ske-li-bop" and book_in(tab) == book
+  expect tab.value("Name") == "Ske-li-bop" and download_book(tab) == book
 }
 
 test "the text of an unread book opens once it's mended, and the message goes" {
@@ -211,7 +212,7 @@ test "the text of an unread book opens once it's mended, and the message goes" {
   tab.reload()
   tab.click("Save the unread text")
   open_copy(tab, tab.downloads()[0].text().replace("goat", "coat"))
-  expect book_in(tab) == odd_book(2) and not tab.is_visible("Save the unread text")
+  expect download_book(tab) == odd_book(2) and not tab.is_visible("Save the unread text")
 }
 
 test "a copy with the highest id that there is can be added to" {

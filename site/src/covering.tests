@@ -1,10 +1,10 @@
 // Choosing who's on the front cover.
 import json
-import test_tabs { BrowserTab, css, open_tab, role, wait }
+import test_tabs { BrowserTab, css, open_tab, wait }
 import ./art/colors { Coat }
 import ./book/book { Book }
 import ./book/cover { Cover }
-import ./helpers { add, cast, front_cover, open_with, points_of, take_out, turn_to }
+import ./helpers { add, cast, front_cover, open_with, pick, points_of, take_out, turn_to }
 
 with test_tabs
 
@@ -100,8 +100,8 @@ test "the cover follows its characters as they're moved, dressed, recolored and 
   tab = open_with_cluckliglug()
   (hens_head, gold) = (".cover-picture [data-species=hen]", "#ffd23f")
   drag_hen_to_end(tab)
-  for label in ["Cluckledoo", "Hat"] { tab.click(label) }
-  tab.click(role(:option, "Crown"))
+  tab.click("Cluckledoo")
+  pick(tab, "Hat", "Crown")
   tab.click("Plum")
   tab.type("Head", "9")
   add(tab, "tiger")

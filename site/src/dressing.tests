@@ -2,14 +2,9 @@
 import test_tabs { BrowserTab, css, open_blank_tab, role, wait }
 import ./art/props { Prop }
 import ./book/story { line_for }
-import ./helpers { add, cast, open_workshop, pictured }
+import ./helpers { add, cast, open_workshop, pick, pictured }
 
 with test_tabs
-
-fn pick(tab: BrowserTab, picker: Str, choice: Str) {
-  tab.click(picker)
-  tab.click(role(:option, choice))
-}
 
 fn chosen(tab: BrowserTab) -> List<Text> { tab.texts(css(".picker b")) }
 fn words(tab: BrowserTab) -> Text { tab.value("Words for the middle") }

@@ -1,6 +1,6 @@
 // Turning and mixing the strips in Flip through.
 import test_tabs { BrowserTab, css, open_tab, wait }
-import ./book/book { Book }
+import ./book/book { sample_cut_to }
 import ./helpers { open_with, open_workshop, pictured, points_of }
 
 with test_tabs
@@ -65,15 +65,9 @@ test "mixing them up turns every strip" {
   }
 }
 
-fn open_with_first(size: Int) -> BrowserTab {
-  var book = Book.sample()
-  for id in size..6 { book.remove(id) }
-  open_with(book, "Flip through")
-}
-
 test "in a book of two, mixing them up finds all six mixtures, and none twice running" {
   set_time_limit(120s)
-  tab = open_with_first(2)
+  tab = open_with(sample_cut_to(2), "Flip through")
   tab.click("Match the head")
   var names = [caption(tab)[1]].list()
   for i in 0..200 {
@@ -88,7 +82,7 @@ test "in a book of two, mixing them up finds all six mixtures, and none twice ru
 
 test "in a book of three, mixing up a whole character turns every strip, and gives a mixture" {
   set_time_limit(120s)
-  tab = open_with_first(3)
+  tab = open_with(sample_cut_to(3), "Flip through")
   for _ in 0..200 {
     tab.click("Match the head")
     before = tab.texts(css(".caption h2 span"))

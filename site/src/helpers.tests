@@ -1,7 +1,7 @@
-// Ways to read the page back, which its tests share.
+// Ways to work the page and read it back, which its tests share.
 import json
 import random
-import test_tabs { BrowserTab, TestFile, css, open_tab, wait }
+import test_tabs { BrowserTab, TestFile, css, open_tab, role, wait }
 import ./art/species { Species }
 import ./book/book { Book }
 
@@ -37,6 +37,7 @@ pub fn open_with(book: Book, room: Str) -> BrowserTab {
   tab
 }
 
+// The book that's in the browser's storage.
 pub fn saved_book(tab: BrowserTab) -> Book {
   json.decode<Book>(tab.stored(:unsent, "book") else panic("nothing is saved"))
 }
@@ -105,4 +106,10 @@ pub fn on_bench(tab: BrowserTab) -> Text {
 
 pub fn take_out(tab: BrowserTab, name: Str) {
   for label in ["Make characters", name, "Take out of the book"] { tab.click(label) }
+}
+
+// Chooses a hat, a prop or a skin tone from one of the wardrobe's pickers.
+pub fn pick(tab: BrowserTab, picker: Str, choice: Str) {
+  tab.click(picker)
+  tab.click(role(:option, choice))
 }

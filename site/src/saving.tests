@@ -5,7 +5,7 @@ import ./art/dials { Dials }
 import ./art/outfit { Outfit }
 import ./book/book { Book }
 import ./book/character { Character }
-import ./helpers { add, cast, odd_book, open_workshop, saved_book }
+import ./helpers { add, cast, odd_book, open_workshop, pick, saved_book }
 
 with test_tabs
 
@@ -64,7 +64,7 @@ fn carry_out(tab: BrowserTab, deed: Deed) {
       tab.press("enter")
     }
     :color => tab.click("Pea")
-    :prop => for label in ["Right hand", "Sword"] { tab.click(label) }
+    :prop => pick(tab, "Right hand", "Sword")
     :add => add(tab, "tiger")
     :remove => tab.click("Take out of the book")
     :move => for key in ["space", "right", "space"] { tab.press_in("Move Skelibop", key) }

@@ -1,11 +1,11 @@
 // Typing in the fields: where the words go, and the keyboard's undo and redo, which the browser
 // carries out.
 import json
-import test_tabs { BrowserTab, css, role, wait }
+import test_tabs { BrowserTab, css, wait }
 import ./book/book { Book }
 import ./book/character { Character }
 import ./book/copies
-import ./helpers { open_copy, open_workshop, saved_book }
+import ./helpers { open_copy, open_workshop, pick, saved_book }
 
 with test_tabs
 
@@ -102,10 +102,7 @@ fn cause(tab: BrowserTab, upset: Upset) -> Int {
   match upset {
     :undo => tab.click("Undo")
     :enter => tab.press("enter")
-    :new_prop => {
-      tab.click("Right hand")
-      tab.click(role(:option, "Sword"))
-    }
+    :new_prop => pick(tab, "Right hand", "Sword")
     :another_tab => tab.store(:unsent, "book", json.encode(other_book()))
     :opened_copy => open_copy(tab, copies.write(other_book()))
     :picked => tab.click("Cluckledoo")

@@ -7,8 +7,9 @@ import ./species { Species }
 
 const sample_widths = Widths { neck: 20, waist: 41 }
 
-fn head_in(kind: Species, hat: Hat) -> Part {
-  fit(kind.sketch(), Outfit { ..kind.own_things(), hat }, Dials {}, :head, sample_widths)
+// Reading a sketch is slow, so the caller passes the kind's in.
+fn fitted_head(kind: Species, sketch: Sketch, hat: Hat, dials: Dials) -> Part {
+  fit(sketch, Outfit { ..kind.own_things(), hat }, dials, :head, sample_widths)
 }
 
 fn headgear(kind: Species, hat: Hat) -> Text {
@@ -27,7 +28,7 @@ test "a comb, an aerial, an air hose, horns and feelers show just while there's 
 test "the bun shows with the tiara or no hat, and isn't lent with the tiara" {
   for kind in [Species.ballerina, :hen] {
     for hat in Hat.all {
-      shapes = head_in(kind, hat).pieces.flat_map(it => it.shapes)
+      shapes = fitted_head(kind, kind.sketch(), hat, Dials {}).pieces.flat_map(it => it.shapes)
       expect shapes.any(it => it.style == :outlined(:ink))
         == (kind == :ballerina and hat is :tiara | :no_hat)
     }
@@ -37,7 +38,7 @@ test "the bun shows with the tiara or no hat, and isn't lent with the tiara" {
 test "no hat needs shrinking until a dial is turned" {
   for kind in Species.all {
     for hat in Hat.all {
-      expect not head_in(kind, hat).pieces.any(it => it.was_changed())
+      expect not fitted_head(kind, kind.sketch(), hat, Dials {}).pieces.any(it => it.was_changed())
     }
   }
 }
@@ -67,8 +68,7 @@ test "every hat stays on every head and 2 mm from the cut, and a borrowed one hi
     // Only these two dials move a hat or size it, but for the frog's, which is tried below.
     for i in 0..21 * 21 {
       dials = Dials { head: i / 21 - 10, hat: i % 21 - 10 }
-      part = fit(sketch, Outfit { ..kind.own_things(), hat }, dials, :head, sample_widths)
-      expect_worn(kind, hat, part)
+      expect_worn(kind, hat, fitted_head(kind, sketch, hat, dials))
     }
   }
 }
@@ -231,10 +231,6 @@ fn percent_showing(part: Part, hat: Hat) -> Int {
   100 * showing / whole
 }
 
-fn head_at(kind: Species, sketch: Sketch, hat: Hat, dials: Dials) -> Part {
-  fit(sketch, Outfit { ..kind.own_things(), hat }, dials, :head, sample_widths)
-}
-
 // Every way to set the three dials that size a head and what's on it, in steps of `step`.
 fn head_settings(step: Int) -> List<Dials> {
   var all = List<Dials>()
@@ -253,7 +249,7 @@ test "half of a borrowed hat shows at any settings, if there's room, and it's st
   if hat == kind.own_things().hat { return }
   sketch = kind.sketch()
   for dials in head_settings(if kind == :frog { 1 } else { 5 }) {
-    part = head_at(kind, sketch, hat, dials)
+    part = fitted_head(kind, sketch, hat, dials)
     expect_worn(kind, hat, part)
 
     // The largest eyes reach the page's top, and this hat is too wide for the gap. See README.md.
@@ -271,7 +267,7 @@ test "every head is drawn as it was, but for a borrowed hat on the frog" {
     sketch = kind.sketch()
     for hat in Hat.all {
       for dials in head_settings(10) {
-        for piece in head_at(kind, sketch, hat, dials).pieces {
+        for piece in fitted_head(kind, sketch, hat, dials).pieces {
           if kind == :frog and hat != :crown and piece.wish.name == hat.noun { continue }
           for point in piece.shapes.flat_map(it => it.points) {
             checksum = checksum *% 31 +% u64.wrap(point.x * 10_000 + point.y)

@@ -4,6 +4,13 @@ import ./mixture { Mixture }
 
 fn names_in(book: Book) -> List<Text> { book.characters.map(it => it.name.spelled()) }
 
+// The sample book, with only its first few characters.
+pub fn sample_cut_to(size: Int) -> Book {
+  var book = Book.sample()
+  for id in size..6 { book.remove(id) }
+  book
+}
+
 test "every kind has a name in three syllables" {
   given = Species.all.map(kind => Character(0, kind).name)
   expect given.map(it => "{it.head}-{it.middle}-{it.legs}").join(" ")
@@ -125,8 +132,7 @@ test "the parts of one who's taken out go to the first who has none, and not to 
 }
 
 test "whoever is taken out of three, any cover keeps its other parts and stays a mixture" {
-  var three = Book.sample()
-  for id in 3..6 { three.remove(id) }
+  three = sample_cut_to(3)
   for i in 0..27 {
     before = Cover { head: i / 9, middle: i / 3 % 3, legs: i % 3 }
     for gone in 0..3 {
