@@ -7,7 +7,7 @@ import ./dials { Dials, factor }
 import ./outfit { Outfit }
 import ./pen { resized }
 import ./perch { perched }
-import ./sketch { Attachment, Sketch }
+import ./sketch { Attachment, PartSketch, Sketch }
 
 // All that's drawn on one strip.
 pub data Part {
@@ -28,41 +28,41 @@ pub fn fit(sketch: Sketch, outfit: Outfit, dials: Dials, band: Band, common: Wid
   claim result.outline == Outline(result.unbent, band, own_widths(sketch, dials), common)
 
   // Every marking and every attachment of the outfit is kept, with all of its shapes.
-  spec attachments = outfit.attachments(sketch, band)
+  spec worn = outfit.attachments(sketch, band)
   claim result.markings.size == sketch.part(band).markings.size
-  claim result.pieces.size == attachments.size
-  claim every i, attachment in attachments {
+  claim result.pieces.size == worn.size
+  claim every i, attachment in worn {
     result.pieces[i].shapes.size == attachment.shapes.size + attachment.end_shapes.size
   }
 
   drawn = sketch.part(band)
   own = own_widths(sketch, dials)
   unbent = drawn.side.map(point => exaggerated(point, band, dials))
+  attachments = outfit.attachments(sketch, band)
+  var pieces = attachments.map(it => tuck(posed(it, band, dials, own, common), band))
+  if band == :head and sketch.has_eyes_on_top { lift_borrowed_hat(edit pieces, attachments, drawn) }
+
   Part {
     outline: Outline(unbent, band, own, common),
     paint: drawn.paint,
     markings: drawn.markings.map(shape => {
       shape.moved(point => bend(exaggerated(point, band, dials), own, common))
     }),
-    pieces: outfit.attachments(sketch, band).map(attachment => {
-      piece = posed(attachment, band, dials, own, common)
-      tuck(
-        if attachment.rides_on_eyes {
-          perched(piece, eyes_of(sketch, dials, common))
-        } else {
-          piece
-        },
-        band,
-      )
-    }),
+    pieces,
     unbent,
   }
 }
 
-fn eyes_of(sketch: Sketch, dials: Dials, common: Widths) -> List<Tucked> {
-  own = own_widths(sketch, dials)
-  eyes = sketch.head.attachments.filter(it => it.role == :eye)
-  eyes.map(eye => tuck(posed(eye, :head, dials, own, common), :head))
+// `pieces` are the head's attachments, once they're in place. A kind's own hat is never lifted, so
+// that undressed books print as they did.
+fn lift_borrowed_hat(edit pieces: List<Tucked>, attachments: [Attachment], head: PartSketch) {
+  at = attachments.find_where(it => it.role is :hat(_) and not head.has(it.role)) else return
+  var eyes = List<Tucked>()
+  for i, attachment in attachments {
+    if attachment.role == :eye { eyes.push(pieces[i]) }
+  }
+
+  pieces[at] = perched(pieces[at], eyes)
 }
 
 // How wide the character would be at the cuts, if it had the book to itself.

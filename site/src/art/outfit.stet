@@ -77,7 +77,6 @@ fn borrowed_hat(hat: Hat, sketch: Sketch) -> List<Attachment> {
       joint,
       shapes: resized(shapes, size),
       is_in_front: true,
-      rides_on_eyes: sketch.has_eyes_on_top,
     },
   ]
 }

@@ -1,7 +1,7 @@
 // Lifts a hat out from behind eyes that stand on top of the head.
 import ../rules/layout { Length, Point }
 import ../rules/shape { Shape, pen_width }
-import ../rules/tuck { Piece, Tucked, tuck }
+import ../rules/tuck { Piece, Tucked, place, tuck }
 
 // Half of a hat has to show. Its area is only estimated, so this aims for more.
 const wanted_share = 0.6
@@ -16,20 +16,22 @@ const grid_lines = 24
 
 // The hat rises no further than it has to, so the rest of it stays behind the eyes, and it still
 // sits on them. If there's no room for that, it goes where the most of it shows.
-pub fn perched(hat: Piece, eyes: [Tucked]) -> Piece {
-  // Only its height on the page changes.
-  claim result == Piece { ..hat, joint: Point { x: hat.joint.x, y: result.joint.y } }
+pub fn perched(hat: Tucked, eyes: [Tucked]) -> Tucked {
+  // Only its height on the page changes, before it's tucked in again.
+  claim result.band == hat.band
+  claim result.wish
+    == Piece { ..hat.wish, joint: Point { x: hat.wish.joint.x, y: result.wish.joint.y } }
 
-  spots = spots_over(hat.shapes)
+  spots = spots_over(hat.wish.shapes)
   discs = eyes.map(disc_around)
-  var best = copy hat, best_share = 0.0
-  for lift in 0..hat.joint.y by lift_step {
-    lifted = Piece { ..hat, joint: Point { ..hat.joint, y: hat.joint.y - lift } }
-    size = tuck(lifted, :head).size
-    if size < least_size { break }
+  var wish = copy hat.wish, best = copy hat, best_share = 0.0
+  for lift in 0..hat.wish.joint.y by lift_step {
+    wish.joint.y = hat.wish.joint.y - lift
+    lifted = tuck(wish, hat.band)
+    if lifted.size < least_size { break }
     showing = spots.count(spot => {
-      (x, y) = (lifted.joint.x + spot.x * size / 100, lifted.joint.y + spot.y * size / 100)
-      not discs.any(it => it.has(x, y))
+      on_page = place(spot, wish.joint, lifted.size)
+      not discs.any(it => it.has(on_page))
     })
 
     share = F64(showing) / F64(spots.size)
@@ -42,8 +44,8 @@ pub fn perched(hat: Piece, eyes: [Tucked]) -> Piece {
 
 data Disc { center: Point, radius: Int }
 
-fn Disc.has(self, x: Int, y: Int) -> Bool {
-  (x - @center.x).pow(2) + (y - @center.y).pow(2) < @radius.pow(2)
+fn Disc.has(self, point: Point) -> Bool {
+  (point.x - @center.x).pow(2) + (point.y - @center.y).pow(2) < @radius.pow(2)
 }
 
 // An eye is round, and centered on its joint.

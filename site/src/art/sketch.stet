@@ -15,6 +15,8 @@ pub data PartSketch {
   attachments: List<Attachment>,
 }
 
+pub fn PartSketch.has(self, role: Role) -> Bool { @attachments.any(it => it.role == role) }
+
 pub data Sketch {
   head: PartSketch,
   middle: PartSketch,
@@ -23,7 +25,7 @@ pub data Sketch {
   // About half the width of the head, for a borrowed hat to go by.
   hat_size: F64,
   has_flat_head: Bool = false,
-  // Eyes that stand on top of the head would hide a borrowed hat.
+  // Eyes that stand on top of the head would hide a borrowed hat, so it's lifted.
   has_eyes_on_top: Bool = false,
 }
 
@@ -45,8 +47,6 @@ pub data Attachment {
   joint: Point,
   shapes: List<Shape>,
   is_in_front: Bool = false,
-  // It's lifted when the eyes would hide too much of it.
-  rides_on_eyes: Bool = false,
   // A hand with its prop, or a foot, has a size of its own. It's measured from `end`.
   end: Point = Point { x: 0, y: 0 },
   end_shapes: List<Shape> = [],

@@ -181,7 +181,8 @@ fn placed(shapes: [Shape], joint: Point, size: Percent) -> List<Shape> {
   shapes.map(shape => shape.moved(offset => place(offset, joint, size)))
 }
 
-fn place(offset: Point, joint: Point, size: Percent) -> Point {
+// Where a point of a piece lands on the page, given its offset from the joint.
+pub fn place(offset: Point, joint: Point, size: Percent) -> Point {
   // It's scaled alike in both directions, to within the smallest length.
   claim (100 * (result.x - joint.x) - offset.x * size).abs() < 100
   claim (100 * (result.y - joint.y) - offset.y * size).abs() < 100
