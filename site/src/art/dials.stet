@@ -44,6 +44,6 @@ pub fn Dials.at(self, dial: Dial) -> edit Setting {
 }
 
 // How much a setting enlarges something, given what the two ends of its dial do.
-pub fn factor(setting: Setting, least: F64, most: F64) -> F64 {
-  1.0 + F64(setting) / 10.0 * if setting < 0 { 1.0 - least } else { most - 1.0 }
+pub fn factor(setting: Setting, low: F64, high: F64) -> F64 {
+  1.0 + F64(setting) / 10.0 * if setting < 0 { 1.0 - low } else { high - 1.0 }
 }

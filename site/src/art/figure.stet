@@ -84,31 +84,55 @@ fn exaggerated(point: Point, band: Band, dials: Dials) -> Point {
   Point.near(F64(point.x) * stretch_at(y, dials), y)
 }
 
-fn head_width(dials: Dials) -> F64 { factor(dials.head, 0.66, 1.45) }
+fn head_width(dials: Dials) -> F64 { factor(dials.head, low: 0.66, high: 1.45) }
 
 // A grand hat presses the head down, which gives the hat room to grow.
 fn head_height(dials: Dials) -> F64 {
-  factor(dials.head, 0.76, 1.15) * factor(dials.hat, 1.05, 0.78)
+  factor(dials.head, low: 0.76, high: 1.15) * factor(dials.hat, low: 1.05, high: 0.78)
 }
 
-// The head, the belly and the hips each have a height at which their own dial sets the width. In
-// between, one eases into the next.
+// The head, the belly and the hips each have a stretch of the page in which their own dial alone
+// sets the width. Across each cut one eases into the next, so that no dial leaves a step there.
+const head_ends = 3000.0     // This is 12 mm above the neck's cut.
+const belly_starts = 4800.0  // This is 24 mm below it.
+const belly_ends = 5600.0    // This is 22 mm above the waist's cut.
+const hips_start = 7600.0    // This is 18 mm below it.
+
 fn stretch_at(y: F64, dials: Dials) -> F64 {
   head = head_width(dials)
-  belly = factor(dials.belly, 0.6, 1.55)
-  hips = factor(dials.hips, 0.65, 1.5)
-  if y < 5400.0 {
-    eased(head, belly, (y - 3000.0) / 1800.0)
+  belly = factor(dials.belly, low: 0.6, high: 1.55)
+  hips = factor(dials.hips, low: 0.65, high: 1.5)
+  if y < belly_ends {
+    eased(head, belly, (y - head_ends) / (belly_starts - head_ends))
   } else {
-    eased(belly, hips, (y - 5600.0) / 2000.0)
+    eased(belly, hips, (y - belly_ends) / (hips_start - belly_ends))
   }
 }
 
+// It starts and ends gently, so an outline gets no corner.
 fn eased(from: F64, to: F64, progress: F64) -> F64 {
   t = progress.clamp(0.0, 1.0)
   from + (to - from) * t * t * (3.0 - 2.0 * t)
 }
 
+// These are the degrees for each of a dial's ten notches. So an arm goes from 30 below where it was
+// drawn to 60 above, and a leg kicks out by up to 80.
+const arm_fall = 3
+const arm_rise = 6
+const leg_kick = 8
+
+// Tucking may swing an arm as high as its dial goes, and three notches past the dial's low end.
+const highest_arm = 10 * arm_rise
+const lowest_arm = -13 * arm_fall
+
+// Each is a multiple of the size that was drawn. The high ends are limited by the strips: tucking
+// must never have to shrink a piece below half, which figure.tests checks.
+fn eye_size(dials: Dials) -> F64 { factor(dials.eyes, low: 0.55, high: 1.75) }
+fn hat_size(dials: Dials) -> F64 { factor(dials.hat, low: 0.6, high: 1.8) }
+fn prop_size(dials: Dials) -> F64 { factor(dials.props, low: 0.6, high: 1.7) }
+fn foot_size(dials: Dials) -> F64 { factor(dials.feet, low: 0.6, high: 1.7) }
+
+// An attachment as the dials would have it, before it's tucked in.
 fn posed(attachment: Attachment, band: Band, dials: Dials, own: Widths, common: Widths) -> Piece {
   joint = bend(exaggerated(attachment.joint, band, dials), own, common)
   Attachment { name, shapes, is_in_front, end, end_shapes, .. } = attachment
@@ -117,21 +141,22 @@ fn posed(attachment: Attachment, band: Band, dials: Dials, own: Widths, common: 
   // Turning outward is clockwise on the left of the page.
   outward = if attachment.joint.x < 0 { 1 } else { -1 }
   match attachment.role {
-    :eye => Piece { ..piece, shapes: on_head(shapes, factor(dials.eyes, 0.55, 1.75), dials) }
-    :hat(_) => Piece { ..piece, shapes: on_head(shapes, factor(dials.hat, 0.6, 1.8), dials) }
+    :eye => Piece { ..piece, shapes: on_head(shapes, eye_size(dials), dials) }
+    :hat(_) => Piece { ..piece, shapes: on_head(shapes, hat_size(dials), dials) }
     :trim if joint.y < Cut.neck.y => Piece { ..piece, shapes: on_head(shapes, 1.0, dials) }
     :trim => piece
     :arm | :holder(_) => Piece {
       ..piece,
       hand: end,
-      prop: resized(end_shapes, factor(dials.props, 0.6, 1.7)),
-      swing: outward * dials.arms * if dials.arms < 0 { 3 } else { 6 },
-      least_swing: min(outward * -39, outward * 60),
-      most_swing: max(outward * -39, outward * 60),
+      prop: resized(end_shapes, prop_size(dials)),
+      swing: outward * dials.arms * if dials.arms < 0 { arm_fall } else { arm_rise },
+      least_swing: min(outward * lowest_arm, outward * highest_arm),
+      most_swing: max(outward * lowest_arm, outward * highest_arm),
     }
     :leg => {
-      kick = outward * max(0, -outward * dials.kick) * 8
-      foot = resized(end_shapes, factor(dials.feet, 0.6, 1.7), to: end)
+      // Only the leg on the side that the dial points to kicks.
+      kick = outward * max(0, -outward * dials.kick) * leg_kick
+      foot = resized(end_shapes, foot_size(dials), to: end)
       Piece {
         ..piece,
         shapes: shapes + foot,
