@@ -187,7 +187,7 @@ test "on a phone, she picks by touch from named pictures that fit the screen" {
     expect Set.of(tab.texts(role(:option))).size == count
     expect tab.texts(css(".choice[aria-selected=true]")) == [had]
     expect tab.bounding_boxes(role(:option)).all(it => it.x >= 0.0 and it.x + it.width <= 390.0)
-    for box in ["html", ".choices", ".choices [role=listbox]"] {
+    for box in ["html", ".picker-list", ".picker-list [role=listbox]"] {
       expect not tab.overflows_horizontally(css(box))
     }
 

@@ -158,8 +158,8 @@ fn expect_undo_within(tab: BrowserTab, field: Field, who: Int, held: [Text]) {
 test "in any field, Ctrl+Z and Ctrl+Y bring back only what it held for the same character" {
   set_time_limit(120s)
   (field, upset) = (Field.all[each(0..Field.all.size)], Upset.all[each(0..Upset.all.size)])
-  is_on_cover = field is :title | :dedication
-  if is_on_cover and upset is :new_prop | :picked | :twin | :stranger { return }
+  is_inscription = field is :title | :dedication
+  if is_inscription and upset is :new_prop | :picked | :twin | :stranger { return }
 
   tab = open_workshop()
   tab.click(field.room)
@@ -178,7 +178,7 @@ test "in any field, Ctrl+Z and Ctrl+Y bring back only what it held for the same 
   )
 
   who = cause(tab, upset)
-  if not is_on_cover and upset is not :undo | :enter | :new_prop { held.clear() }
+  if not is_inscription and upset is not :undo | :enter | :new_prop { held.clear() }
   held.push(tab.value(field.label))
   tab.focus(field.label)
   expect_undo_within(tab, field, who, held)

@@ -210,7 +210,7 @@ fn with_ink(shape: Shape) -> List<Point> {
 // How much of a hat's area isn't behind what's drawn after it.
 fn percent_showing(part: Part, hat: Hat) -> Int {
   at = part.pieces.find_where(it => it.wish.name == hat.noun) else panic("it isn't worn")
-  covers = part.pieces[at + 1..]
+  in_front = part.pieces[at + 1..]
     .flat_map(it => it.before_body())
     .filter(it => it.style is :outlined(_))
     .map(with_ink)
@@ -224,7 +224,7 @@ fn percent_showing(part: Part, hat: Hat) -> Int {
     var row = List.filled(100, false)
     for shape in part.pieces[at].shapes { paint_row(edit row, y, xs[0], cell, shape.points, true) }
     whole += row.count(it => it)
-    for border in covers { paint_row(edit row, y, xs[0], cell, border, false) }
+    for border in in_front { paint_row(edit row, y, xs[0], cell, border, false) }
     showing += row.count(it => it)
   }
 

@@ -1,4 +1,4 @@
-// The book that's being made: who is in it, in what order, and what its cover says.
+// The book that's being made: who is in it, in what order, and its title, dedication and cover.
 import json { Json }
 import random
 import ../art/dials { Dials }
@@ -13,17 +13,16 @@ import ./story { first_story, line_for }
 // It takes two to mix, and scissors won't go through many more than twelve.
 pub const min_characters = 2
 pub const max_characters = 12
-pub const max_cover_length = 40
+pub const max_inscription_length = 40
 
-pub type CoverLine = Text where it.char_count() <= max_cover_length
-
-// What she writes on the front of the book.
+// What she writes on the front of the book. The creature that's pictured there is a Cover.
 pub type Inscription = title | dedication
+pub type InscriptionText = Text where it.char_count() <= max_inscription_length
 
 pub type Book {
   pub readonly characters: List<Character>,
-  pub title: CoverLine = "The Mixed-Up Creature Book",
-  pub dedication: CoverLine = "",
+  pub title: InscriptionText = "The Mixed-Up Creature Book",
+  pub dedication: InscriptionText = "",
   // This is none while the book has the usual cover, as every older one does.
   pub readonly cover: Cover? = none,
 }
@@ -67,7 +66,7 @@ pub fn Book.find(self, id: Int) -> read Character? { @characters.first_where(it 
 pub fn Book.is_full(self) -> Bool { @characters.size == max_characters }
 pub fn Book.can_remove(self) -> Bool { @characters.size > min_characters }
 
-pub fn Book.text_of(self, inscription: Inscription) -> edit CoverLine {
+pub fn Book.text_of(self, inscription: Inscription) -> edit InscriptionText {
   match inscription {
     :title => @title
     :dedication => @dedication

@@ -2,14 +2,14 @@
 import json { Json }
 import ../art/dials { Dial }
 import ../rules/names { Name }
-import ./book { Book, CoverLine }
+import ./book { Book, InscriptionText }
 import ./character { Character }
 import ./cover { Cover }
 
 // It's laid out as the saved book is, so the text of an unread one can be mended and opened.
 data Contents {
-  title: CoverLine,
-  dedication: CoverLine,
+  title: InscriptionText,
+  dedication: InscriptionText,
   characters: List<Character>,
   cover: Cover? = none,
   // Earlier releases made some names that can't be typed today, and their books must be copied too.

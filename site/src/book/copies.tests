@@ -49,7 +49,7 @@ type Edit =
   | restyle(Coat, Dials, Story)
   | dress(Outfit?, Tone?)
   | rename(List<Key>)
-  | cover(CoverLine, CoverLine)
+  | inscribe(InscriptionText, InscriptionText)
   | choose_cover(u8, u8, u8)
   | forget_cover
 
@@ -67,7 +67,7 @@ test "whatever is made of the book, its copy opens as the same book" (edits: Lis
         name = book.name_for(first, typing(keys)) catch _ { continue }
         book.update(Character { ..first, name })
       }
-      :cover(title, dedication) => {
+      :inscribe(title, dedication) => {
         book.title = title
         book.dedication = dedication
       }

@@ -9,8 +9,9 @@ import ./cover { Cover }
 // These count pages turned, and wrap around, so a mixture suits a book of any length.
 pub data Mixture { head: Int, middle: Int, legs: Int }
 
-// Heads and middles that are a page apart never match, however short the book is.
-const usual_cover = Mixture { head: 1, middle: 2, legs: 0 }
+// This is on the cover until she chooses. Heads and middles that are a page apart never match,
+// however short the book is.
+const usual_mixture = Mixture { head: 1, middle: 2, legs: 0 }
 
 // What the front cover shows.
 pub fn on_cover(book: Book) -> Mixture {
@@ -24,7 +25,7 @@ pub fn on_cover(book: Book) -> Mixture {
       and result.position(:legs, book) == 0
   }
 
-  chosen = book.cover else return usual_cover
+  chosen = book.cover else return usual_mixture
   Mixture {
     head: position_of(chosen.head, book),
     middle: position_of(chosen.middle, book),
@@ -100,13 +101,24 @@ pub fn Mixture.shuffled(self, book: Book, seed: u32) -> Mixture {
     every band: Band { result.character(band, book).id != @character(band, book).id }
   }
 
-  size = book.characters.size
-  least_turns = if size > 2 { 3 } else { 1 }
-  choices = List
-    .filled_by(count(book), i => Mixture { head: i / size / size, middle: i / size, legs: i })
+  least_turns = if book.characters.size > 2 { 3 } else { 1 }
+  candidates = all_mixtures(book)
     .filter(it => not it.is_whole(book) and @strips_to_turn(it, book) >= least_turns)
   var rng = random.new(seed)
-  choices[rng.below(choices.size)]
+  candidates[rng.below(candidates.size)]
+}
+
+// Every creature that the book can show, whole ones too, in the order of their numbers.
+fn all_mixtures(book: Book) -> List<Mixture> {
+  size = book.characters.size
+  var all = List<Mixture>()
+  for head in 0..size {
+    for middle in 0..size {
+      for legs in 0..size { all.push(Mixture { head, middle, legs }) }
+    }
+  }
+
+  all
 }
 
 fn Mixture.strips_to_turn(self, other: Mixture, book: Book) -> Int {

@@ -190,6 +190,7 @@ fn is_plain_vowel(letter: Char) -> Bool {
   letter is not 'y' | 'Y' and vowels.char_list().any(it => Int(it) == letter_and_accents[0])
 }
 
+// As a name is written: a capital at the start, and small letters after it.
 fn capitalized(letters: [Char]) -> Text {
   var word = ""
   for i, letter in letters {

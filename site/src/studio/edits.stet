@@ -6,7 +6,7 @@ import ../art/hats { Hat }
 import ../art/outfit { Hand }
 import ../art/props { Prop }
 import ../art/species { Species }
-import ../book/book { Book, Inscription, max_cover_length }
+import ../book/book { Book, Inscription, max_inscription_length }
 import ../book/character { Character }
 import ../book/mixture { Mixture }
 import ../book/story { max_line_length }
@@ -79,7 +79,7 @@ pub fn remove(id: Int) {
 
 pub fn inscribe(inscription: Inscription, text: Str) {
   history.change(
-    it => it.text_of(inscription) = text.first_chars(max_cover_length),
+    it => it.text_of(inscription) = text.first_chars(max_inscription_length),
     control: :inscription(inscription),
   )
 }

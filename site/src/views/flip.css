@@ -106,21 +106,21 @@
 .cover-button button { flex: none }
 .cover-button small { line-height: 1.2 }
 
-.choices { display: grid; grid-template-columns: repeat(6, 1fr); gap: 0.3rem }
-.choices h3 {
+.part-row { display: grid; grid-template-columns: repeat(6, 1fr); gap: 0.3rem }
+.part-row h3 {
   grid-column: 1 / -1;
   font: 600 0.9rem var(--font-sans);
   color: var(--muted-foreground);
 }
-.choices button {
+.part-row button {
   display: block;
   padding: 0;
   border-radius: 0.5rem;
   overflow: hidden;
   cursor: pointer;
 }
-.choices button[aria-pressed="true"] { box-shadow: 0 0 0 3px var(--primary) }
-.choices svg { display: block; width: 100%; height: auto }
+.part-row button[aria-pressed="true"] { box-shadow: 0 0 0 3px var(--primary) }
+.part-row svg { display: block; width: 100%; height: auto }
 
 @media (max-width: 56rem) {
   .flip-through { grid-template-columns: minmax(0, 1fr); gap: 1.2rem }

@@ -71,7 +71,7 @@ pub view FlipThrough() {
         </button>
       </div>
       <CoverButton/>
-      for band in Band.all key band { <Choices band={band}/> }
+      for band in Band.all key band { <PartRow band={band}/> }
     </div>
   </div>
 }
@@ -144,8 +144,9 @@ view Paper(band: Band, children: view()) {
   </svg>
 }
 
-view Choices(band: Band) {
-  <div class="choices" role="group" aria-label={band.label}>
+// Little pictures of everybody's part for one strip. Pressing one turns the strip to it.
+view PartRow(band: Band) {
+  <div class="part-row" role="group" aria-label={band.label}>
     <h3>{band.label}</h3>
     for position, character in shelf.book.characters {
       <button

@@ -1,8 +1,8 @@
-// Where the cover is written, and the book is printed.
+// Where the title and dedication are written, and the book is printed.
 import icons { Icon }
 import json { Json }
 import storage
-import ../book/book { Inscription, max_cover_length }
+import ../book/book { Inscription, max_inscription_length }
 import ../book/mixture { on_cover }
 import ../rules/folding { Printer }
 import ../studio/edits
@@ -12,15 +12,15 @@ import ./field { TextField }
 import ./instructions { Instructions }
 import ./sheets { Sheets }
 
-data Choices is Json { printer: Printer = :one_sided, is_in_outline: Bool = false }
+data PrinterSettings is Json { printer: Printer = :one_sided, is_in_outline: Bool = false }
 
 // These are saved, since the folding may be done on another day, and depends on the printer.
-live choices = storage.slot("printing", Choices {})
-live printer = @choices.value.printer
-live is_in_outline = @choices.value.is_in_outline
+live settings = storage.slot("printing", PrinterSettings {})
+live printer = @settings.value.printer
+live is_in_outline = @settings.value.is_in_outline
 
-fn choose_printer(choice: Printer) { @choices.change(it => it.printer = choice) }
-fn choose_outlines(is_chosen: Bool) { @choices.change(it => it.is_in_outline = is_chosen) }
+fn choose_printer(choice: Printer) { @settings.change(it => it.printer = choice) }
+fn choose_outlines(is_chosen: Bool) { @settings.change(it => it.is_in_outline = is_chosen) }
 
 table printer_label(choice: Printer) -> Str {
   :one_sided  => "One side only"
@@ -84,7 +84,7 @@ view InscriptionField(
     {label}
     <TextField
       id={id}
-      max_length={max_cover_length}
+      max_length={max_inscription_length}
       placeholder={placeholder}
       text={shelf.book.text_of(inscription)}
       on.type={edits.inscribe(inscription, value)}

@@ -31,7 +31,7 @@
 }
 .picker :is(small, b) { display: block; font-size: 0.8rem; line-height: 1.3; text-align: start }
 
-.wardrobe :global(.choices [role="listbox"]) {
+.wardrobe :global(.picker-list [role="listbox"]) {
   display: grid;
   grid-auto-columns: min(5.8rem, 22vw);
   grid-auto-rows: max-content;

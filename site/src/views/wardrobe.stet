@@ -51,7 +51,7 @@ pub view Wardrobe(character: Character) {
     <div class="hands">
       for hand in Hand.all key hand {
         <Picker
-          title={capitalized("{hand.name} hand")}
+          title={as_label("{hand.name} hand")}
           names={Prop.all.map(it => it.noun)}
           chosen={Int(character.things().held(hand))}
           on.pick={edits.hold(character.id, hand, Prop.all[value])}
@@ -68,10 +68,10 @@ pub view Wardrobe(character: Character) {
 view Picker(title: Str, names: [Str], chosen: Int, picture: view(Int), on.pick: Int) {
   live rows = names.size.ceil_div(4)
 
-  <menus.Select class="picker" aria-label={title} popup_class="choices">
+  <menus.Select class="picker" aria-label={title} popup_class="picker-list">
     view label() {
       picture(chosen)
-      <span><small>{title}</small><b>{capitalized(names[chosen])}</b></span>
+      <span><small>{title}</small><b>{as_label(names[chosen])}</b></span>
     }
     // The choices run down their columns, as the list's own arrow keys do.
     for i, name in names key i {
@@ -85,7 +85,7 @@ view Picker(title: Str, names: [Str], chosen: Int, picture: view(Int), on.pick: 
         on.keydown.right={if i + @rows < names.size { Window.focus("choice-{i + @rows}") }}
       >
         picture(i)
-        <span>{capitalized(name)}</span>
+        <span>{as_label(name)}</span>
       </menus.Option>
     }
   </menus.Select>
@@ -114,4 +114,5 @@ view Face(species: Species, coat: Coat, tone: Tone) {
   </svg>
 }
 
-fn capitalized(words: Str) -> Text { words[..1].upper_ascii() + words[1..] }
+// The page's own words, with a capital at the start and the rest as they are.
+fn as_label(words: Str) -> Text { words[..1].upper_ascii() + words[1..] }
