@@ -32,7 +32,7 @@ view Page() {
         <h1>"The Mixed-Up Creature Book"</h1>
         <CopyButtons/>
       </div>
-      if @room != :flip or flip.has_chosen_a_cover or copying.has_opened_a_copy { <UndoButtons/> }
+      if @room != :flip or history.is_offered_everywhere { <UndoButtons/> }
       <tabs.Tabs
         id="rooms"
         aria-label="What to do"

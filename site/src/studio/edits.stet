@@ -92,6 +92,8 @@ pub fn put_on_cover(showing: Mixture) {
     ids = Band.all.map(band => cover.owner(band))
     if ids.all(id => it.find(id)?.species == shown.find(id)?.species) { it.choose_cover(cover) }
   })
+
+  history.offer_everywhere()
 }
 
 pub fn forget_cover() { history.change(it => it.forget_cover()) }
@@ -99,6 +101,7 @@ pub fn forget_cover() { history.change(it => it.forget_cover()) }
 pub fn replace_book(opened: Book) {
   history.change(it => it = copy opened)
   workbench.choose(opened.characters[0].id)
+  history.offer_everywhere()
 }
 
 pub fn undo_step() {

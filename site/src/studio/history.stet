@@ -1,4 +1,4 @@
-// The steps that Undo and Redo go through, and what counts as one.
+// The steps that Undo and Redo go through, what counts as one, and where they're offered.
 import extra/undo
 import ../art/dials { Dial }
 import ../book/book { Book, Inscription }
@@ -18,6 +18,12 @@ live has_open_step = @gesture is some(it) and it.before != shelf.book
 
 pub live can_undo = @has_open_step or @steps.can_undo()
 pub live can_redo = not @has_open_step and @steps.can_redo()
+
+// Flip through is for reading, so it starts with no Undo. Two changes can be made from there, which
+// are choosing a cover and opening a copy. After either, every room has Undo until a reload.
+pub var is_offered_everywhere = false
+
+pub fn offer_everywhere() { @is_offered_everywhere = true }
 
 // Changes the book as part of that control's gesture, or as a step by itself if there's no control.
 pub fn change<E>(make_change: pure fn(edit Book) fails E, control: Control? = none) fails E {

@@ -8,9 +8,6 @@ import ../book/copies
 import ../studio/edits
 import ../studio/shelf
 
-// Undo has to be within reach after that, in any room.
-pub var has_opened_a_copy = false
-
 fn save_copy() {
   Files.download(File([copies.write(shelf.book)], copies.file_name(shelf.book)))
 }
@@ -37,10 +34,7 @@ action open_copy(file: File) {
     decline: "Keep my book",
   )
 
-  if is_wanted {
-    edits.replace_book(book)
-    @has_opened_a_copy = true
-  }
+  if is_wanted { edits.replace_book(book) }
 }
 
 // An open question would be printed in place of the sheets.

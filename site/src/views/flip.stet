@@ -18,9 +18,6 @@ var open_at = Mixture { head: 2, middle: 0, legs: 1 }
 var turning = Map<Band, Turn>()
 var turns_made = 0
 
-// Undo has to be within reach after that, in this room too.
-pub var has_chosen_a_cover = false
-
 fn showing(band: Band) -> Character { @open_at.character(band, shelf.book) }
 
 action turn(band: Band, pages: Int) {
@@ -45,11 +42,6 @@ fn shuffle() {
 
 fn unmix() {
   for band in Band.all { turn_to(band, @open_at.position(:head, shelf.book)) }
-}
-
-fn put_on_cover() {
-  edits.put_on_cover(@open_at)
-  @has_chosen_a_cover = true
 }
 
 pub view FlipThrough() {
@@ -97,7 +89,7 @@ view CoverButton() {
   live is_whole = @open_at.is_whole(shelf.book)
 
   <div class="cover-button">
-    <button disabled={@is_on_cover or @is_whole} on.click={put_on_cover()}>
+    <button disabled={@is_on_cover or @is_whole} on.click={edits.put_on_cover(@open_at)}>
       if @is_on_cover {
         <Icon name={icons.check}/>
         "On the cover"
