@@ -193,3 +193,13 @@ test "a later visit has the same sheets and instructions" {
   expect tab.texts(css(".steps p")) == steps and tab.is_checked(choice)
   expect tab.count(css(".sheets.outlines")) == 1
 }
+
+// Choices that she has saved must always be read, so don't bring this text up to date.
+test "a choice of printer and outlines that an earlier release saved still holds" {
+  tab = open_tab("/")
+  tab.store(:local, "printing", `{"printer":"long_edge","is_in_outline":true}`, is_heard: false)
+  tab.reload()
+  tab.click("Print and fold")
+  expect tab.is_checked("Both sides, flipped on the long edge")
+    and tab.is_checked("Outlines only, for coloring in")
+}
