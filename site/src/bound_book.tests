@@ -1,9 +1,9 @@
 // The book that comes of printing the sheets, and doing what the instructions say.
-import test_tabs { BrowserTab, css }
+import test_tabs { BrowserTab, css, open_tab }
 import ./art/species { Species }
 import ./bindery { Leaf, make_book, printers }
 import ./book/character { Character }
-import ./helpers { odd_book, open_with, points_of }
+import ./helpers { add, cast, front_cover, odd_book, open_with, pick, points_of, turn_to }
 import ./paper { Area, Ink, Paper, areas, is_same }
 
 with test_tabs
@@ -46,6 +46,40 @@ test "for any book and printer, the instructions give each character once, in or
     expect pages[1..pages.size - 1] == inside
     expect pages[pages.size - 1].starts_with("There are {size.pow(3).with_commas()} creatures")
   }
+}
+
+test "the example in README.md makes the book that it says" {
+  set_time_limit(120s)
+  tab = open_tab("/")
+  creature = css(".caption h2")
+  expect tab.texts(creature) == ["Cluckliglug"]
+  tab.click("Next head")
+  expect tab.texts(creature) == ["Ribliglug"]
+
+  tab.click("Make characters")
+  add(tab, "dragon")
+  expect cast(tab)
+    == ["Skelibop", "Bubbleglug", "Cluckledoo", "Ribbiton", "Hexabel", "Squishypod", "Scorchimus"]
+  tab.click("Cluckledoo")
+  tab.type("Eyes", "10")
+  pick(tab, "Right hand", "Sword")
+  expect tab.value("Words for the middle") == "butters toast with a sword"
+  tab.type("Name", "Ro-sa-lind")
+  tab.press("enter")
+
+  turn_to(tab, "Scorchimus", "Rosalind", "Ribbiton")
+  expect tab.texts(creature) == ["Scorsaton"]
+  tab.click("Put on the cover")
+  expect front_cover(tab) == "dragon/hen/frog: Scorsaton"
+  tab.type("Title", "Odd Bods")
+  tab.type("Dedication", "For Rosie")
+  expect tab.is_checked("One side only") and tab.is_visible("Print 8 sheets")
+
+  pages =
+    make_book(tab, "One side only", :a4).flat_map(leaf => [reading(leaf.up), reading(leaf.down)])
+  expect pages[0] == "Odd Bods (dragon) (hen) (frog) For Rosie"
+  expect pages[1..3] == spread_of(Character(0, :skeleton))
+  expect pages.size == 16 and pages[15].starts_with("There are 343 creatures")
 }
 
 // A page is 200 mm tall, and is cut 72 and 134 mm from its top.
